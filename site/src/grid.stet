@@ -1,0 +1,72 @@
+// A square of pixels. Every size of the icon is one of these.
+
+// A pixel holds the number of a palette color, so changing a color changes every pixel that has it.
+pub type Ink = u8
+
+// The ink of a transparent pixel.
+pub const clear: Ink = 0
+
+pub const max_side = 64
+
+pub type Side = Int where 1 <= it <= max_side
+
+// A pixel's column and row, from 0 at the top left.
+pub data Point { x: Int, y: Int }
+
+pub fn Point.new(x: Int, y: Int) -> Point { Point { x, y } }
+
+pub fn Point.moved(self, right: Int, down: Int) -> Point { Point(@x + right, @y + down) }
+
+// The four pixels that share an edge with this one.
+pub fn Point.beside(self) -> [Point; 4] {
+  [@moved(0, -1), @moved(-1, 0), @moved(1, 0), @moved(0, 1)]
+}
+
+// The eight pixels that share an edge or a corner with this one.
+pub fn Point.around(self) -> List<Point> {
+  @beside().list() + [@moved(-1, -1), @moved(1, -1), @moved(-1, 1), @moved(1, 1)]
+}
+
+pub fn Point.is_within(self, side: Int) -> Bool { 0 <= @x < side and 0 <= @y < side }
+
+pub type Grid { pub readonly side: Side, rows: List<List<Ink>> }
+  claim @rows.size == @side
+  claim every row in @rows { row.size == @side }
+
+pub fn Grid.blank(side: Side) -> Grid {
+  claim result.side == side
+  claim every point: Point { result.at(point) == clear }
+
+  Grid { side, rows: List.filled(side, List.filled(side, clear)) }
+}
+
+// Everything beyond the edges counts as transparent.
+pub fn Grid.at(self, point: Point) -> Ink {
+  if point.is_within(@side) { @rows[point.y][point.x] } else { clear }
+}
+
+// A stroke may run off the edge, so a point that's outside is ignored.
+pub fn Grid.set(edit self, point: Point, ink: Ink) {
+  claim @side == old @side
+  claim every other: Point {
+    @at(other) == if other == point and point.is_within(@side) { ink } else { (old self).at(other) }
+  }
+
+  if point.is_within(@side) { @rows[point.y][point.x] = ink }
+}
+
+// Every pixel, in reading order.
+pub fn Grid.points(self) -> List<Point> {
+  List.filled_by(@side * @side, index => Point(index % @side, index / @side))
+}
+
+// Reads a drawing from the source, which has a line for each row. A hexadecimal digit is an ink,
+// and anything else is transparent.
+pub fn Grid.drawn(side: Side, drawing: Str) -> Grid {
+  var grid = Grid.blank(side)
+  for y, line in drawing.lines() {
+    for x, letter in line.bytes { grid.set(Point(x, y), u8(letter.to_digit(16) else 0)) }
+  }
+
+  grid
+}

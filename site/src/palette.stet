@@ -1,0 +1,72 @@
+// The colors that an icon may use.
+import colors { Color }
+import ./grid { Ink, clear }
+
+pub const max_colors = 24
+
+// A color with no transparency, so that a pixel is either opaque or clear.
+pub data Rgb { red: u8, green: u8, blue: u8 }
+
+pub fn Rgb.parse(text: Str) -> Rgb? {
+  digits = try text.strip_prefix("#")
+  if digits.size != 6 { return none }
+  number = try digits.parse_digits(16)
+  Rgb { red: u8.wrap(number >> 16), green: u8.wrap(number >> 8), blue: u8.wrap(number) }
+}
+
+pub fn Rgb.hex(self) -> Text { "#{@red.hex(2)}{@green.hex(2)}{@blue.hex(2)}" }
+
+pub fn Rgb.css(self) -> Color { colors.rgb(@red, @green, @blue) }
+
+// How bright the color looks, from 0 to 255.
+pub fn Rgb.brightness(self) -> Int { (3 * Int(@red) + 6 * Int(@green) + @blue) / 10 }
+
+// A color keeps its ink for as long as it's in the palette, whichever others come and go.
+pub type Palette { pub readonly colors: Map<Ink, Rgb> }
+  claim not @colors.has(clear)
+  claim @colors.size >= 1
+
+const starter_colors = [
+  "#1f1b33", "#ffffff", "#c9d1e3", "#7d86a8", "#ef4b57", "#b02a4f",
+  "#ff9538", "#ffdc5e", "#3577d9", "#8fe0f5", "#4cb868", "#8a5a44",
+]
+
+pub fn Palette.starter() -> Palette {
+  var found = Map<Ink, Rgb>()
+  for index, hex in starter_colors {
+    found[u8(index + 1)] = Rgb.parse(hex) else panic("a starter color is misspelled")
+  }
+
+  Palette { colors: found }
+}
+
+// Whether a pixel may hold this ink.
+pub fn Palette.offers(self, ink: Ink) -> Bool { ink == clear or @colors.has(ink) }
+
+// From 0 for white to 255 for black. A transparent pixel is lighter than any color.
+pub fn Palette.darkness(self, ink: Ink) -> Int {
+  color = @colors.get(ink) else return -1
+  255 - color.brightness()
+}
+
+// The ink that the next color will get, or none if the palette is full.
+pub fn Palette.free_ink(self) -> Ink? {
+  claim if result is some(ink) { not @offers(ink) }
+
+  for number in 1..=max_colors {
+    if not @colors.has(u8(number)) { return u8(number) }
+  }
+
+  none
+}
+
+// Adds a color, or changes the one that has this ink.
+pub fn Palette.set(edit self, ink: Ink, color: Rgb) {
+  if ink != clear { @colors[ink] = color }
+}
+
+// The last color stays, so that there's always one to draw with.
+pub fn Palette.remove(edit self, ink: Ink) {
+  others = @colors.filter((other, _) => other != ink)
+  if not others.is_empty() { @colors = others }
+}
