@@ -1,0 +1,35 @@
+// Grids for the other tests to work on.
+import ./grid { Grid, Ink, Point, Side, clear }
+
+pub type Place = Int where 0 <= it < 32
+pub type Extent = Int where 1 <= it <= 12
+
+// There are only a few inks, so that patches of the same one often meet.
+pub type FewInks = u8 where it <= 3
+
+pub data Patch { x: Place, y: Place, width: Extent, height: Extent, ink: FewInks }
+
+pub fn patchwork(side: Side, patches: [Patch]) -> Grid {
+  var grid = Grid.blank(side)
+  for patch in patches {
+    for down in 0..patch.height {
+      for right in 0..patch.width { grid.set(Point(patch.x + right, patch.y + down), patch.ink) }
+    }
+  }
+
+  grid
+}
+
+// A drawing whose rows are separated by spaces.
+pub fn sketch(side: Side, rows: Str) -> Grid { Grid.drawn(side, rows.replace(" ", "\n")) }
+
+// The reverse of `sketch`.
+pub fn rows_of(grid: Grid) -> Text {
+  var text = ""
+  for point in grid.points() {
+    if point.x == 0 and point.y > 0 { text.add(" ") }
+    text.add(if grid.at(point) == clear { "." } else { grid.at(point).hex(1) })
+  }
+
+  text
+}
