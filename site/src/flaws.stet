@@ -1,0 +1,48 @@
+// Finds the places where a drawing looks jagged.
+import ./corners
+import ./grid { Grid, Ink, Point, clear }
+import ./stairs
+
+pub table Kind | title: Str        | advice: Str {
+  stray        | "Stray pixels"    | "A pixel that touches no other of its color."
+  corner       | "Doubled corners" | "An extra pixel where a thin line steps sideways."
+  step         | "Uneven steps"    | "A stair step that's shorter or longer than both of its neighbors."
+}
+
+// `mend` is the ink that would put the points right. An uneven step has none, since only the
+// designer knows where its line should go.
+pub data Flaw { kind: Kind, points: List<Point>, mend: Ink? = none, detail: Text = "" }
+
+pub fn find(grid: Grid) -> List<Flaw> {
+  stray_pixels(grid) + doubled_corners(grid) + uneven_steps(grid)
+}
+
+fn stray_pixels(grid: Grid) -> List<Flaw> {
+  grid.points().filter_map(point => {
+    if grid.at(point) == clear { return none }
+    neighbors = point.around().map(other => grid.at(other))
+    if neighbors.has(grid.at(point)) { return none }
+    commonest = try neighbors.max_by(ink => neighbors.count(other => other == ink))
+    some(Flaw { kind: :stray, points: [point], mend: commonest })
+  })
+}
+
+// Each corner is mended on a copy as it's found, so that mending them all can't break a line.
+fn doubled_corners(grid: Grid) -> List<Flaw> {
+  var mended = copy grid, found = List<Flaw>()
+  suspects = grid.points().filter(point => corners.ink_behind(grid, point) is not none)
+  for point in suspects.sorted_by(point => corners.outermost_first(point, grid.side)) {
+    ink = corners.ink_behind(mended, point) else continue
+    mended.set(point, ink)
+    found.push(Flaw { kind: :corner, points: [point], mend: ink })
+  }
+
+  found
+}
+
+fn uneven_steps(grid: Grid) -> List<Flaw> {
+  stairs.uneven_steps(grid).map(step => {
+    detail = "steps of {step.before}, {step.points.size}, {step.after}"
+    Flaw { kind: :step, points: step.points, detail }
+  })
+}
