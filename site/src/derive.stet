@@ -1,0 +1,85 @@
+// Derives a small icon from a large one without blending. The large pixels under each small one
+// vote for its color, and thin lines outvote flat areas.
+import ./corners
+import ./grid { Grid, Ink, Point, Side, clear }
+import ./palette { Palette }
+import ./scale { Scale }
+import ./thin_lines
+
+// The fields count in this order: each only settles a tie in the ones before it.
+data Votes {
+  // How many edges of thin pixels face the transparent outside. An outline must not spring a leak.
+  silhouette: Int = 0,
+  // How much the thin pixels stand out from their neighbors.
+  line: Int = 0,
+  area: Int = 0,
+}
+
+data Candidate { ink: Ink, votes: Votes = Votes {} }
+
+pub spec fn keeps_to(grid: Grid, palette: Palette) -> Bool {
+  every point: Point { palette.offers(grid.at(point)) }
+}
+
+pub fn derive(large: Grid, side: Side, palette: Palette) -> Grid {
+  proved require keeps_to(large, palette)
+  claim result.side == side and keeps_to(result, palette)
+
+  scale = Scale { large: large.side, small: side }
+  var small = Grid.blank(side), lines = List<(Point, Int)>()
+  for cell in small.points() {
+    invariant small.side == side and keeps_to(small, palette)
+
+    winner = elect(candidates(large, scale, cell, palette), palette)
+    small.set(cell, winner.ink)
+    if winner.votes.line > 0 { lines.push((cell, winner.votes.area)) }
+  }
+
+  // A slanted line claims each cell that it clips, which doubles its corners. The cells that it
+  // covers least are the first to be given back.
+  for (cell, _) in lines.sorted_by(((cell, area)) => (area, corners.outermost_first(cell, side))) {
+    invariant small.side == side and keeps_to(small, palette)
+
+    if corners.ink_behind(small, cell) is some(ink) { small.set(cell, ink) }
+  }
+
+  small
+}
+
+// A tie goes to the darker color and never depends on position, so a mirrored icon stays mirrored.
+fn elect(standing: [Candidate], palette: Palette) -> Candidate {
+  claim standing.has(result)
+
+  winner = standing.max_by(it => {
+    (it.votes.silhouette, it.votes.line, it.votes.area, palette.darkness(it.ink), it.ink)
+  })
+
+  winner else panic("every small pixel has a large one under it")
+}
+
+fn candidates(large: Grid, scale: Scale, cell: Point, palette: Palette) -> List<Candidate> {
+  proved require keeps_to(large, palette)
+  claim every candidate in result { palette.offers(candidate.ink) }
+
+  var standing = List<Candidate>()
+  for point in scale.points_under(cell) {
+    invariant every candidate in standing { palette.offers(candidate.ink) }
+
+    ink = large.at(point)
+    place = standing.find_where(it => it.ink == ink) else standing.size
+    if place == standing.size { standing.push(Candidate { ink }) }
+
+    edit votes = standing[place].votes
+    votes.area += scale.shared_area(point, cell)
+    if thin_lines.speaks_for(point, cell, large, scale) {
+      votes.silhouette += point.beside().count(other => large.at(other) == clear)
+      votes.line += 1 + point.beside().sum(other => contrast(ink, large.at(other), palette))
+    }
+  }
+
+  standing
+}
+
+fn contrast(ink: Ink, other: Ink, palette: Palette) -> Int {
+  (palette.darkness(ink) - palette.darkness(other)).abs()
+}
