@@ -55,6 +55,12 @@ pub fn Grid.set(edit self, point: Point, ink: Ink) {
   if point.is_within(@side) { @rows[point.y][point.x] = ink }
 }
 
+pub fn Grid.has(self, ink: Ink) -> Bool {
+  claim result or ink == clear or every point: Point { @at(point) != ink }
+
+  @rows.any(row => row.has(ink))
+}
+
 // Every pixel, in reading order.
 pub fn Grid.points(self) -> List<Point> {
   List.filled_by(@side * @side, index => Point(index % @side, index / @side))

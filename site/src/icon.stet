@@ -1,0 +1,126 @@
+// One icon at several sizes. Only the large version and the retouches are kept, and the smaller
+// versions are worked out from them, so they can never fall behind.
+import ./derive { derive, keeps_to }
+import ./grid { Grid, Ink, Point, Side }
+import ./palette { Palette, Rgb }
+
+pub const large_sides: List<Side> = [32, 48, 64]
+
+table smaller_sides(large: Side) -> List<Side> {
+  64   => [48, 32, 24, 16]
+  48   => [32, 24, 16]
+  else => [24, 16, 12]
+}
+
+// A pixel of one of the smaller versions.
+pub data Spot { side: Side, point: Point }
+
+pub data Dab { point: Point, ink: Ink }
+
+// Everything that can be done to an icon. Painting a smaller size retouches it.
+pub type Change =
+  | paint(side: Side, dabs: List<Dab>)
+  | release(side: Side, points: List<Point>)
+  | set_color(ink: Ink, color: Rgb)
+  | remove_color(ink: Ink)
+  | rename(name: Text)
+
+pub type Icon {
+  pub readonly name: Text,
+  pub readonly palette: Palette,
+  pub readonly large: Grid,
+  pub readonly retouches: Map<Spot, Ink> = Map(),
+}
+  claim keeps_to(@large, @palette)
+  claim every _, ink in @retouches { @palette.offers(ink) }
+
+pub fn Icon.blank(name: Str, side: Side) -> Icon {
+  Icon { name, palette: Palette.starter(), large: Grid.blank(side) }
+}
+
+// Every size of the icon, from the largest down.
+pub fn Icon.sides(self) -> List<Side> { [@large.side] + smaller_sides(@large.side) }
+
+// The icon at one size, as it's shown and exported.
+pub fn Icon.version(self, side: Side) -> Grid {
+  claim result.side == side and keeps_to(result, @palette)
+  claim every spot, ink in @retouches {
+    if spot.side == side and side != @large.side and spot.point.is_within(side) {
+      result.at(spot.point) == ink
+    }
+  }
+
+  if side == @large.side { return @large }
+  var small = derive(@large, side, @palette)
+  for spot, ink in @retouches {
+    if spot.side == side { small.set(spot.point, ink) }
+  }
+
+  small
+}
+
+pub fn Icon.retouched(self, side: Side) -> List<Point> {
+  @retouches.keys().filter(spot => spot.side == side).map(spot => spot.point)
+}
+
+pub fn Icon.uses(self, ink: Ink) -> Bool {
+  @large.has(ink) or @retouches.any((_, other) => other == ink)
+}
+
+// Whether the change is a stroke on this very pixel of this very size.
+spec fn aims_at(change: Change, spot: Spot, large_side: Side) -> Bool {
+  match change {
+    :paint(side, dabs) =>
+      side != large_side and side == spot.side and dabs.any(it => it.point == spot.point)
+    :release(side, points) => side == spot.side and points.has(spot.point)
+    else => false
+  }
+}
+
+// This is the only way to change an icon. It leaves out any part of a change that would break a
+// rule, such as paint in a color that another tab has just removed.
+pub fn Icon.apply(edit self, change: Change) {
+  // A retouch lasts until it's released, or is itself painted over.
+  claim every spot, ink in old @retouches {
+    aims_at(change, spot, @large.side) or @retouches.get(spot) == ink
+  }
+
+  claim if change is :release(side, points) {
+    every point in points { not @retouches.has(Spot { side, point }) }
+  }
+
+  // Work on a small size never harms the large one.
+  claim @large == old @large or (change is :paint(side, _) and side == @large.side)
+  claim @large.side == old @large.side
+
+  match change {
+    :paint(side, dabs) if side == @large.side => @paint_large(dabs)
+    :paint(side, dabs) => if @sides().has(side) { @retouch(side, dabs) }
+    :release(side, points) =>
+      @retouches.retain((spot, _) => { spot.side != side or not points.has(spot.point) })
+    :set_color(ink, color) => @palette.set(ink, color)
+    :remove_color(ink) => if not @uses(ink) { @palette.remove(ink) }
+    :rename(name) => @name = name
+  }
+}
+
+fn Icon.paint_large(edit self, dabs: [Dab]) {
+  claim identical(@retouches, old @retouches) and @large.side == old @large.side
+
+  for dab in dabs {
+    if @palette.offers(dab.ink) { @large.set(dab.point, dab.ink) }
+  }
+}
+
+fn Icon.retouch(edit self, side: Side, dabs: [Dab]) {
+  claim @large == old @large
+  claim every spot, ink in old @retouches {
+    (side == spot.side and dabs.any(it => it.point == spot.point)) or @retouches.get(spot) == ink
+  }
+
+  for dab in dabs {
+    if @palette.offers(dab.ink) and dab.point.is_within(side) {
+      @retouches[Spot { side, point: dab.point }] = dab.ink
+    }
+  }
+}
