@@ -1,0 +1,39 @@
+import ./grid { Side }
+import ./sketches { Place, rows_of, sketch }
+
+fn shown(side: Side, points: [Point]) -> Text {
+  var grid = Grid.blank(side)
+  for point in points { grid.set(point, 1) }
+
+  rows_of(grid)
+}
+
+fn is_joined(points: [Point]) -> Bool {
+  for index in 1..points.size {
+    (a, b) = (points[index - 1], points[index])
+    if a != b and not a.around().has(b) { return false }
+  }
+
+  true
+}
+
+expect shown(4, line(Point(3, 1), Point(0, 0))) == "11.. ..11 .... ...."
+expect shown(4, box(Point(3, 0), Point(0, 2))) == "1111 1..1 1111 ...."
+expect shown(5, oval(Point(0, 0), Point(4, 4))) == ".111. 1...1 1...1 1...1 .111."
+expect oval(Point(2, 2), Point(2, 2)) == [Point(2, 2)]
+expect oval(Point(0, 0), Point(29, 1)).size == 60
+expect shown(3, region(sketch(3, "..2 .2. 2.."), Point(0, 0))) == "11. 1.. ..."
+
+test "a trail has no gaps and keeps its ends, with or without elbows" (
+  stops: List<(Place, Place)>,
+) {
+  points = stops.map(((x, y)) => Point(x, y))
+  joined = each(trail(points), without_elbows(trail(points)))
+  expect is_joined(joined) and joined.first() == points.first() and joined.last() == points.last()
+}
+
+test "a staircase loses its elbows, and a right angle keeps its corner" {
+  stairs = [(0, 0), (1, 0), (1, 1), (2, 1), (2, 2), (3, 2), (3, 3)].map(((x, y)) => Point(x, y))
+  expect shown(4, without_elbows(stairs)) == "1... .1.. ..1. ...1"
+  expect shown(3, without_elbows(trail([Point(0, 0), Point(2, 0), Point(2, 2)]))) == "111 ..1 ..1"
+}

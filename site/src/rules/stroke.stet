@@ -1,0 +1,62 @@
+// Turns a gesture with one of the tools into a change to the icon.
+import ./grid { Grid, Ink, Point, Side, clear }
+import ./icon { Change, Dab }
+import ./shapes
+
+pub type Tool = brush | eraser | fill | line | box | oval | move | picker | release
+
+pub type Width = Int where 1 <= it <= 3
+
+pub data Mirror { left_right: Bool = false, top_bottom: Bool = false }
+
+// The points, followed by their reflections.
+pub fn Mirror.reflect(self, points: [Point], side: Side) -> List<Point> {
+  var all = points.list()
+  if @left_right { all += all.map(point => Point(side - 1 - point.x, point.y)) }
+  if @top_bottom { all += all.map(point => Point(point.x, side - 1 - point.y)) }
+  all
+}
+
+// What the designer has in her hand.
+pub data Pen { tool: Tool = :brush, ink: Ink = 1, width: Width = 1, mirror: Mirror = Mirror {} }
+
+// The pixels that the pen touches when it's at one point.
+pub fn Pen.tip(self, point: Point) -> List<Point> {
+  if @tool is :fill | :move | :picker { return [point] }
+  corner = point.moved(-(@width - 1) / 2, -(@width - 1) / 2)
+  shapes.block(corner, corner.moved(@width - 1, @width - 1))
+}
+
+// A gesture, with each pixel that the pointer was seen in.
+pub data Stroke { pen: Pen, start: Point, later: List<Point> = [] }
+
+pub fn Stroke.end(self) -> Point { @later.last() else @start }
+
+// What the stroke does to the version that it's drawn on. The picker changes nothing.
+pub fn Stroke.change(self, grid: Grid) -> Change {
+  points = @touched(grid)
+  match @pen.tool {
+    :release => :release(grid.side, points)
+    :move => {
+      (left, up) = (@start.x - @end().x, @start.y - @end().y)
+      :paint(grid.side, points.map(point => Dab { point, ink: grid.at(point.moved(left, up)) }))
+    }
+    :eraser => :paint(grid.side, points.map(point => Dab { point, ink: clear }))
+    else => :paint(grid.side, points.map(point => Dab { point, ink: @pen.ink }))
+  }
+}
+
+fn Stroke.touched(self, grid: Grid) -> List<Point> {
+  spine = match @pen.tool {
+    :picker => return []
+    :move => return grid.points()
+    :fill => return @pen.mirror.reflect([@start], grid.side).flat_map(it => shapes.region(grid, it))
+    :brush if @pen.width == 1 => shapes.without_elbows(shapes.trail([@start] + @later))
+    :brush | :eraser | :release => shapes.trail([@start] + @later)
+    :line => shapes.line(@start, @end())
+    :box => shapes.box(@start, @end())
+    :oval => shapes.oval(@start, @end())
+  }
+
+  @pen.mirror.reflect(spine.flat_map(point => @pen.tip(point)), grid.side)
+}
