@@ -1,0 +1,34 @@
+// Steps and questions that the page tests share.
+import test_tabs { BrowserTab, css }
+
+pub const board = css("#board")
+
+pub fn choose_size(tab: BrowserTab, side: Int) {
+  tab.click(css("[role=tab]", showing: "{side} px"))
+}
+
+// The pixels that a picture paints in one color, as "x,y" in reading order. A pixel that's painted
+// twice is listed twice.
+pub fn painted(tab: BrowserTab, color: Str, picture: Str = "#board") -> Text {
+  layer = css("{picture} .pixels path[fill='{color}ff']")
+  if tab.count(layer) == 0 { return "" }
+  path = tab.attribute(layer, "d") else panic("a layer has a path")
+  var pixels = List<(Int, Int)>()
+  for rect in numbers_in(path).chunks(5) {
+    [left, top, width, height, _] = rect else panic("a rectangle has five numbers")
+    for y in top..top + height {
+      for x in left..left + width { pixels.push((y, x)) }
+    }
+  }
+
+  pixels.sorted().map(((y, x)) => "{x},{y}").join(" ")
+}
+
+fn numbers_in(text: Str) -> List<Int> {
+  text.bytes.split_where(letter => not letter.is_digit()).filter_map(it => it.utf8_lossy().to_int())
+}
+
+pub const black = "#1f1b33"
+pub const red = "#ef4b57"
+pub const yellow = "#ffdc5e"
+pub const blue = "#3577d9"

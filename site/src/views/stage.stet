@@ -1,0 +1,36 @@
+// The middle of the page, which has a tab for each size above the board.
+import widgets/tabs
+import ../rules/grid { Side }
+import ../state/shown
+import ../state/workshop
+import ./board { Board }
+import ./picture { Picture }
+
+pub view Stage() {
+  <main class="stage">
+    <tabs.Tabs
+      id="sizes"
+      aria-label="Sizes"
+      items={workshop.icon.sides()}
+      selected={workshop.side}
+      on.select={workshop.choose_side(value)}
+    >
+      view label(side) { <SizeLabel side={side}/> }
+    </tabs.Tabs>
+    <tabs.Panel id="sizes">
+      <Board/>
+    </tabs.Panel>
+  </main>
+}
+
+view SizeLabel(side: Side) {
+  version = shown.versions.first_where(it => it.side == side) else return
+
+  <span class="thumbnail"><Picture version={version} width={48}/></span>
+  <span class="size-words">
+    <strong>"{side} px"</strong>
+    <small>
+      if side == workshop.icon.large.side { "original" } else { "derived" }
+    </small>
+  </span>
+}
