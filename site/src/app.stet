@@ -1,11 +1,21 @@
+import widgets/tooltips
 import ./views/previews { Previews }
 import ./views/stage { Stage }
+import ./views/swatches { Swatches }
+import ./views/toolbox { Toolbox }
+import ./views/top_bar { TopBar }
 
 view Page() {
   <div class="workshop">
+    <TopBar/>
+    <aside class="tools" aria-label="Tools and colors">
+      <Toolbox/>
+      <Swatches/>
+    </aside>
     <Stage/>
     <aside class="checks" aria-label="Checks">
       <Previews/>
     </aside>
+    <tooltips.Tooltips/>
   </div>
 }

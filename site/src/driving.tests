@@ -1,7 +1,25 @@
 // Steps and questions that the page tests share.
-import test_tabs { BrowserTab, css }
+import test_tabs { BrowserTab, css, open_tab }
 
 pub const board = css("#board")
+
+pub fn open_blank() -> BrowserTab {
+  tab = open_tab("/")
+  tab.click("File")
+  tab.click("New 32 × 32 icon")
+  tab
+}
+
+pub fn point_at(tab: BrowserTab, x: Int, y: Int) { tab.point_at(board, F64(x) + 0.5, F64(y) + 0.5) }
+
+pub fn drag(tab: BrowserTab, stops: [(Int, Int)]) {
+  for index, (x, y) in stops {
+    point_at(tab, x, y)
+    if index == 0 { tab.pointer_down() }
+  }
+
+  tab.pointer_up()
+}
 
 pub fn choose_size(tab: BrowserTab, side: Int) {
   tab.click(css("[role=tab]", showing: "{side} px"))

@@ -10,7 +10,7 @@ pub type Width = Int where 1 <= it <= 3
 pub data Mirror { left_right: Bool = false, top_bottom: Bool = false }
 
 // The points, followed by their reflections.
-pub fn Mirror.reflect(self, points: [Point], side: Side) -> List<Point> {
+fn Mirror.reflect(self, points: [Point], side: Side) -> List<Point> {
   var all = points.list()
   if @left_right { all += all.map(point => Point(side - 1 - point.x, point.y)) }
   if @top_bottom { all += all.map(point => Point(point.x, side - 1 - point.y)) }
@@ -21,8 +21,15 @@ pub fn Mirror.reflect(self, points: [Point], side: Side) -> List<Point> {
 pub data Pen { tool: Tool = :brush, ink: Ink = 1, width: Width = 1, mirror: Mirror = Mirror {} }
 
 // The pixels that the pen touches when it's at one point.
-pub fn Pen.tip(self, point: Point) -> List<Point> {
-  if @tool is :fill | :move | :picker { return [point] }
+pub fn Pen.footprint(self, point: Point, side: Side) -> List<Point> {
+  match @tool {
+    :move | :picker => [point]
+    :fill => @mirror.reflect([point], side)
+    else => @mirror.reflect(@tip(point), side)
+  }
+}
+
+fn Pen.tip(self, point: Point) -> List<Point> {
   corner = point.moved(-(@width - 1) / 2, -(@width - 1) / 2)
   shapes.block(corner, corner.moved(@width - 1, @width - 1))
 }
@@ -50,13 +57,14 @@ fn Stroke.touched(self, grid: Grid) -> List<Point> {
   spine = match @pen.tool {
     :picker => return []
     :move => return grid.points()
-    :fill => return @pen.mirror.reflect([@start], grid.side).flat_map(it => shapes.region(grid, it))
-    :brush if @pen.width == 1 => shapes.without_elbows(shapes.trail([@start] + @later))
+    :fill => return @pen.footprint(@start, grid.side).flat_map(it => shapes.region(grid, it))
+    :brush if @pen.width == 1 and @pen.ink != clear =>
+      shapes.without_elbows(shapes.trail([@start] + @later))
     :brush | :eraser | :release => shapes.trail([@start] + @later)
     :line => shapes.line(@start, @end())
     :box => shapes.box(@start, @end())
     :oval => shapes.oval(@start, @end())
   }
 
-  @pen.mirror.reflect(spine.flat_map(point => @pen.tip(point)), grid.side)
+  spine.flat_map(point => @pen.footprint(point, grid.side))
 }

@@ -1,11 +1,13 @@
-// What the page draws.
+// What the page draws, which is the icon as it will be once the change in progress is made.
 import ../rules/grid { Grid, Side }
+import ../rules/icon { Change, Icon }
 import ../rules/svg { Layer }
+import ./gesture
 import ./workshop
 
 pub data Version { key side: Side, grid: Grid, layers: List<Layer> }
 
-pub live icon = workshop.icon
+pub live icon = changed(workshop.icon, gesture.change)
 
 pub live versions = @icon.sides().map(side => {
   grid = @icon.version(side)
@@ -14,3 +16,8 @@ pub live versions = @icon.sides().map(side => {
 
 pub live current: Version = @versions.first_where(it => it.side == workshop.side)
   else panic("the size on the board is one of the icon's")
+
+fn changed(take draft: Icon, change: Change?) -> Icon {
+  if change is some(made) { draft.apply(made) }
+  draft
+}

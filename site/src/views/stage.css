@@ -58,6 +58,16 @@
 .size-words { display: grid; line-height: 1.25; text-align: start }
 .size-words small { color: var(--muted-foreground); font-weight: 400 }
 
+/* The position has a column of its own, so the board doesn't move when it appears. */
+.status-line {
+  display: grid;
+  grid-template-columns: 1fr 3.5rem;
+  color: var(--muted-foreground);
+  font-size: 0.8rem;
+}
+
+.position { text-align: end }
+
 @container (width < 42rem) {
   .stage :global([role="tab"]) { flex-direction: column; gap: 0.2rem }
   .size-words { text-align: center; white-space: normal }

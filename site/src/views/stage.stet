@@ -1,10 +1,13 @@
 // The middle of the page, which has a tab for each size above the board.
 import widgets/tabs
 import ../rules/grid { Side }
+import ../state/gesture
+import ../state/hand
 import ../state/shown
 import ../state/workshop
 import ./board { Board }
 import ./picture { Picture }
+import ./tool_labels { hint_for }
 
 pub view Stage() {
   <main class="stage">
@@ -19,6 +22,7 @@ pub view Stage() {
     </tabs.Tabs>
     <tabs.Panel id="sizes">
       <Board/>
+      <StatusLine/>
     </tabs.Panel>
   </main>
 }
@@ -33,4 +37,13 @@ view SizeLabel(side: Side) {
       if side == workshop.icon.large.side { "original" } else { "derived" }
     </small>
   </span>
+}
+
+view StatusLine() {
+  <div class="status-line">
+    <span>{hint_for(hand.pen.tool)}</span>
+    if gesture.cursor is some(point) and point.is_within(workshop.side) {
+      <span class="position number">"{point.x}, {point.y}"</span>
+    }
+  </div>
 }

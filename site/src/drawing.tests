@@ -1,0 +1,110 @@
+import test_tabs { css }
+import ./driving { black, board, choose_size, drag, open_blank, painted, point_at, red }
+
+with test_tabs
+
+test "a quick drag leaves no gaps, and is undone and redone as one step" {
+  tab = open_blank()
+  drag(tab, [(1, 2), (4, 2)])
+  drag(tab, [(31, 31)])
+  expect painted(tab, black) == "1,2 2,2 3,2 4,2 31,31"
+  tab.click("Undo")
+  tab.click("Undo")
+  expect painted(tab, black) == ""
+  tab.click("Redo")
+  expect painted(tab, black) == "1,2 2,2 3,2 4,2"
+}
+
+test "a stroke that changes nothing isn't a step to undo" {
+  tab = open_blank()
+  drag(tab, [(1, 2)])
+  drag(tab, [(1, 2)])
+  tab.click("Undo")
+  expect painted(tab, black) == ""
+}
+
+test "the mirror brush paints each reflection" {
+  tab = open_blank()
+  tab.click("Mirror left and right")
+  drag(tab, [(1, 2)])
+  expect painted(tab, black) == "1,2 30,2"
+  tab.click("Mirror top and bottom")
+  tab.click(red)
+  drag(tab, [(5, 0)])
+  expect painted(tab, red) == "5,0 26,0 5,31 26,31"
+}
+
+test "a box is filled, and then partly erased with a wide eraser" {
+  tab = open_blank()
+  tab.click("Box")
+  drag(tab, [(0, 0), (9, 9), (4, 2)])
+  tab.click("Fill")
+  tab.click(red)
+  drag(tab, [(1, 1)])
+  expect painted(tab, red) == "1,1 2,1 3,1"
+  tab.click("Eraser")
+  tab.click("Width 3")
+  drag(tab, [(1, 1)])
+  expect painted(tab, red) == "3,1" and painted(tab, black) == "3,0 4,0 4,1 3,2 4,2"
+}
+
+test "the picker takes a color and hands back the brush, without painting" {
+  tab = open_blank()
+  drag(tab, [(1, 1)])
+  tab.click(red)
+  tab.click("Pick")
+  drag(tab, [(1, 1), (3, 1)])
+  drag(tab, [(7, 7)])
+  expect painted(tab, black) == "1,1 7,7"
+}
+
+test "the smaller sizes follow a stroke while it's being drawn" {
+  tab = open_blank()
+  point_at(tab, 4, 6)
+  tab.pointer_down()
+  point_at(tab, 9, 6)
+  expect painted(tab, black, picture: ".night [data-side='16']") == "2,3 3,3 4,3"
+}
+
+test "a stroke may leave the board and come back" {
+  tab = open_blank()
+  drag(tab, [(1, 1), (-3, 1), (-3, 5), (1, 5)])
+  expect painted(tab, black) == "0,1 1,1 0,5 1,5"
+}
+
+test "an interrupted touch leaves nothing behind" {
+  tab = open_blank()
+  tab.finger_down(board, 1.5, 1.5)
+  expect painted(tab, black) == "1,1"
+  tab.cancel_touch()
+  expect painted(tab, black) == ""
+}
+
+test "a second finger neither steers nor ends the first one's stroke" {
+  tab = open_blank()
+  tab.finger_down(board, 1.5, 1.5)
+  tab.finger_down(board, 20.5, 20.5, finger: 2)
+  tab.finger_move(board, 25.5, 20.5, finger: 2)
+  tab.finger_up(finger: 2)
+  tab.finger_move(board, 3.5, 1.5)
+  tab.finger_up()
+  expect painted(tab, black) == "1,1 2,1 3,1"
+}
+
+test "the arrow keys and Space draw" {
+  tab = open_blank()
+  tab.press_in(board, "up")
+  tab.key_down("space")
+  tab.press("right")
+  tab.key_up("space")
+  tab.press("right")
+  expect painted(tab, black) == "16,15 17,15"
+  expect tab.texts(css(".position")) == ["18, 15"]
+}
+
+test "starting a new icon can be undone, even from a size that the old one lacks" {
+  tab = open_blank()
+  choose_size(tab, 12)
+  tab.click("Undo")
+  expect tab.attribute(board, "viewBox") == "0 0 48 48"
+}

@@ -1,0 +1,69 @@
+// The stroke that's being drawn. The icon isn't changed until it ends, so it can be dropped whole.
+import ../rules/grid { Point, Side, clear }
+import ../rules/icon { Change }
+import ../rules/stroke { Pen, Stroke }
+import ./hand
+import ./workshop
+
+// What's drawing the stroke. A second finger mustn't steer or end the first one's.
+pub type Source = pointer(id: Int) | keyboard
+
+data Gesture { source: Source, side: Side, stroke: Stroke }
+
+var current: Gesture? = none
+
+// The pixel that the pointer or the arrow keys are on.
+pub var cursor: Point? = none
+
+pub live is_drawing = @current is not none
+
+live canvas = workshop.icon.version(workshop.side)
+
+// What the stroke would do if it ended now.
+pub live change: Change? = match @current {
+  some(gesture) if gesture.side == workshop.side => gesture.stroke.change(@canvas)
+  else => none
+}
+
+pub fn begin(source: Source, point: Point, pen: Pen) {
+  if @current is some(other) and other.source != source { return }
+  @cursor = point
+  if pen.tool == :picker { return hand.choose_ink(@canvas.at(point)) }
+  @current = Gesture { source, side: workshop.side, stroke: Stroke { pen, start: point } }
+}
+
+pub fn move_to(source: Source, point: Point) {
+  if @current is some(other) and other.source != source { return }
+  if @cursor == point { return }
+  @cursor = point
+  if edit @current is some(gesture) { gesture.stroke.later.push(point) }
+}
+
+pub fn finish(source: Source) {
+  if @current?.source != source { return }
+  if @change is some(made) { workshop.apply(made) }
+  @current = none
+}
+
+pub fn interrupt(source: Source) {
+  if @current?.source == source { cancel() }
+}
+
+pub fn cancel() { @current = none }
+
+pub fn hide_cursor() { @cursor = none }
+
+task start_afresh_on_each_size {
+  restart on workshop.side
+
+  cancel()
+  hide_cursor()
+}
+
+// A button that's let go in another window is never reported.
+task cancel_on_leaving {
+  loop {
+    await Window.wait_for(["blur"])
+    cancel()
+  }
+}

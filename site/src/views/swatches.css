@@ -1,0 +1,23 @@
+.swatches {
+  display: grid;
+  grid-template-columns: repeat(auto-fill, minmax(2.1rem, 1fr));
+  gap: 0.45rem;
+}
+
+.swatch {
+  width: 100%;
+  height: auto;
+  min-height: 0;
+  aspect-ratio: 1;
+  padding: 0;
+  border-radius: 0.45rem;
+  box-shadow: inset 0 0 0 1px rgb(128 128 150 / 0.35);
+}
+
+.swatch[aria-pressed="true"] {
+  box-shadow: inset 0 0 0 1px rgb(128 128 150 / 0.35), 0 0 0 2px var(--card), 0 0 0 4px var(--primary);
+}
+
+.transparent {
+  background: repeating-conic-gradient(#c9c8d6 0 25%, #fff 0 50%) 0 0 / 50% 50%;
+}

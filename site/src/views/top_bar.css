@@ -1,0 +1,27 @@
+.top-bar {
+  grid-area: top;
+  display: flex;
+  align-items: center;
+  gap: 0.5rem;
+  padding: 0.5rem 1rem;
+  border-bottom: 1px solid var(--border);
+}
+
+h1 {
+  display: flex;
+  flex: none;
+  align-items: center;
+  gap: 0.5rem;
+  width: 14rem;
+  margin: 0;
+  font-size: 1rem;
+}
+
+h1 img { width: 32px; height: 32px }
+
+.actions { display: flex; gap: 0.25rem; margin-inline-start: auto }
+
+@media (width < 48rem) {
+  .top-bar { gap: 0.25rem; padding-inline: 0.5rem }
+  h1 { position: absolute; clip-path: inset(50%) }
+}
