@@ -4,6 +4,7 @@
 
 :root {
   --font-size: 14px;
+  --pin: #6545e8;
   --bench: light-dark(#ecebf3, #131219);
   --check-light: light-dark(#fafafc, #4d4c5a);
   --check-dark: light-dark(#ebebf1, #454452);

@@ -1,17 +1,17 @@
 // What the page draws, which is the icon as it will be once the change in progress is made.
-import ../rules/grid { Grid, Side }
+import ../rules/grid { Grid, Point, Side }
 import ../rules/icon { Change, Icon }
 import ../rules/svg { Layer }
 import ./gesture
 import ./workshop
 
-pub data Version { key side: Side, grid: Grid, layers: List<Layer> }
+pub data Version { key side: Side, grid: Grid, layers: List<Layer>, retouched: List<Point> }
 
 pub live icon = changed(workshop.icon, gesture.change)
 
 pub live versions = @icon.sides().map(side => {
   grid = @icon.version(side)
-  Version { side, grid, layers: svg.layers(grid, @icon.palette) }
+  Version { side, grid, layers: svg.layers(grid, @icon.palette), retouched: @icon.retouched(side) }
 })
 
 pub live current: Version = @versions.first_where(it => it.side == workshop.side)

@@ -20,6 +20,8 @@ pub fn choose_side(side: Side) { @chosen_side = side }
 
 pub fn apply(change: Change) { @history.change(edit @icon, it => it.apply(change)) }
 
+pub fn release_all() { apply(:release(@side, @icon.retouched(@side))) }
+
 pub fn open(other: Icon) {
   @history.change(edit @icon, it => it = other)
   @chosen_side = none

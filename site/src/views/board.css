@@ -26,6 +26,8 @@
   shape-rendering: crispEdges;
 }
 
+.pins { fill: var(--pin); stroke: #fff; vector-effect: non-scaling-stroke }
+
 .axis, .cursor { fill: none; vector-effect: non-scaling-stroke }
 .axis { stroke: var(--primary-text); stroke-width: 2; stroke-dasharray: 6 5 }
 .cursor { stroke: #fff }

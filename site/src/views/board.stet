@@ -31,6 +31,7 @@ pub view Board() {
       <Checks side={side}/>
       <Layers layers={shown.current.layers}/>
       <path class="rulings" d={rulings(side)}/>
+      <path class="pins" d={dog_ears(shown.current.retouched)}/>
       if hand.pen.mirror.left_right { <path class="axis" d="M{side / 2} 0v{side}"/> }
       if hand.pen.mirror.top_bottom { <path class="axis" d="M0 {side / 2}h{side}"/> }
       if gesture.cursor is some(point) { <Cursor point={point} side={side}/> }
@@ -53,6 +54,9 @@ view Cursor(point: Point, side: Side) {
   <path class="cursor halo" d={outline}/>
   <path class="cursor" d={outline}/>
 }
+
+// A retouched pixel has its corner turned down.
+fn dog_ears(points: [Point]) -> Text { points.map(it => "M{it.x} {it.y}h.4l-.4 .4z").join("") }
 
 fn rulings(side: Side) -> Text {
   List.filled_by(side - 1, index => "M{index + 1} 0v{side}M0 {index + 1}h{side}").join("")

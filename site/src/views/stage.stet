@@ -7,6 +7,7 @@ import ../state/shown
 import ../state/workshop
 import ./board { Board }
 import ./picture { Picture }
+import ./retouch_bar { RetouchBar }
 import ./tool_labels { hint_for }
 
 pub view Stage() {
@@ -21,6 +22,7 @@ pub view Stage() {
       view label(side) { <SizeLabel side={side}/> }
     </tabs.Tabs>
     <tabs.Panel id="sizes">
+      <RetouchBar/>
       <Board/>
       <StatusLine/>
     </tabs.Panel>
@@ -34,7 +36,13 @@ view SizeLabel(side: Side) {
   <span class="size-words">
     <strong>"{side} px"</strong>
     <small>
-      if side == workshop.icon.large.side { "original" } else { "derived" }
+      if side == workshop.icon.large.side {
+        "original"
+      } else if version.retouched.is_empty() {
+        "derived"
+      } else {
+        "{version.retouched.size} retouched"
+      }
     </small>
   </span>
 }

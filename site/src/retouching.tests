@@ -1,0 +1,53 @@
+import test_tabs { BrowserTab, css }
+import ./driving { black, blue, choose_size, drag, open_blank, painted, red }
+
+with test_tabs
+
+// The 16 has two red retouches and an erased one, under an original that's then filled with blue.
+fn open_retouched() -> BrowserTab {
+  tab = open_blank()
+  choose_size(tab, 16)
+  tab.click(red)
+  drag(tab, [(2, 3), (3, 3)])
+  tab.click("Eraser")
+  drag(tab, [(0, 0)])
+  choose_size(tab, 32)
+  tab.click("Fill")
+  tab.click(blue)
+  drag(tab, [(9, 9)])
+  choose_size(tab, 16)
+  tab
+}
+
+fn count_of(tab: BrowserTab, color: Str) -> Int { painted(tab, color).words().list().size }
+
+test "retouches outlast a change to the original, and are counted and marked" {
+  tab = open_retouched()
+  expect painted(tab, red) == "2,3 3,3" and count_of(tab, blue) == 253
+  expect tab.texts(css("[role=tab] small")) == ["original", "derived", "3 retouched", "derived"]
+  expect tab.attribute(css(".pins"), "d") == "M2 3h.4l-.4 .4zM3 3h.4l-.4 .4zM0 0h.4l-.4 .4z"
+  choose_size(tab, 12)
+  expect count_of(tab, blue) == 144
+}
+
+test "a released pixel follows the original again" {
+  tab = open_retouched()
+  tab.click("Release")
+  drag(tab, [(2, 3)])
+  expect painted(tab, red) == "3,3" and count_of(tab, blue) == 254
+  expect tab.is_visible("2 pixels stay as retouched, until released.")
+  tab.click("Release all")
+  expect count_of(tab, blue) == 256 and tab.is_disabled("Release all")
+  tab.click("Undo")
+  expect painted(tab, red) == "3,3"
+}
+
+test "a tool that doesn't suit a size gives way to the brush" {
+  tab = open_blank()
+  expect tab.is_disabled("Release")
+  tab.click("Move")
+  choose_size(tab, 16)
+  expect tab.is_disabled("Move") and tab.attribute("Brush", "aria-pressed") == "true"
+  drag(tab, [(1, 1), (2, 1)])
+  expect painted(tab, black) == "1,1 2,1"
+}
