@@ -1,4 +1,5 @@
 import widgets/tooltips
+import ./views/flaw_list { FlawList }
 import ./views/previews { Previews }
 import ./views/stage { Stage }
 import ./views/swatches { Swatches }
@@ -15,6 +16,7 @@ view Page() {
     <Stage/>
     <aside class="checks" aria-label="Checks">
       <Previews/>
+      <FlawList/>
     </aside>
     <tooltips.Tooltips/>
   </div>

@@ -1,17 +1,23 @@
 // Finds the places where a drawing looks jagged.
 import ./corners
 import ./grid { Grid, Ink, Point, clear }
+import ./icon { Dab }
 import ./stairs
 
 pub table Kind | title: Str        | advice: Str {
-  stray        | "Stray pixels"    | "A pixel that touches no other of its color."
-  corner       | "Doubled corners" | "An extra pixel where a thin line steps sideways."
-  step         | "Uneven steps"    | "A stair step that's shorter or longer than both of its neighbors."
+  stray        | "Stray pixels"    | "They touch no pixel of their own color."
+  corner       | "Doubled corners" | "They thicken a line where it steps."
+  step         | "Uneven steps"    | "They break the rhythm of a slope."
 }
 
 // `mend` is the ink that would put the points right. An uneven step has none, since only the
 // designer knows where its line should go.
 pub data Flaw { kind: Kind, points: List<Point>, mend: Ink? = none, detail: Text = "" }
+
+pub fn Flaw.dabs(self) -> List<Dab> {
+  ink = @mend else return []
+  @points.map(point => Dab { point, ink })
+}
 
 pub fn find(grid: Grid) -> List<Flaw> {
   stray_pixels(grid) + doubled_corners(grid) + uneven_steps(grid)

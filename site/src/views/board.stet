@@ -5,6 +5,7 @@ import ../state/hand
 import ../state/shown
 import ../state/workshop
 import ./board_input
+import ./marks { Marks }
 import ./picture { Layers }
 
 pub view Board() {
@@ -34,6 +35,7 @@ pub view Board() {
       <path class="pins" d={dog_ears(shown.current.retouched)}/>
       if hand.pen.mirror.left_right { <path class="axis" d="M{side / 2} 0v{side}"/> }
       if hand.pen.mirror.top_bottom { <path class="axis" d="M0 {side / 2}h{side}"/> }
+      <Marks/>
       if gesture.cursor is some(point) { <Cursor point={point} side={side}/> }
     </svg>
   </div>
