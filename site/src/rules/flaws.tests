@@ -52,3 +52,12 @@ test "an uneven outline is marked once, and not again in the color that it enclo
   found = found_in("222.... 1112... 1111222 1111111 1111111")
   expect found == [Flaw { kind: :step, points: [Point(3, 1)], detail: "steps of 3, 1, 3" }]
 }
+
+test "neither a long straight edge nor a branch makes an uneven step" {
+  expect found_in(
+    each(
+      "1.......... .111111111. ..........1",
+      "..1....... ..1....... 1111...... ....111... .......11.",
+    )
+  ) == []
+}

@@ -2,6 +2,9 @@
 // jagged where one is shorter or longer than both of its neighbors.
 import ./grid { Grid, Ink, Point, clear }
 
+// Anything longer reads as a straight edge, and not as a step in a slope.
+const longest_step = 8
+
 // The pixels of a step, and the lengths of the steps on each side of it.
 pub data Step { points: List<Point>, before: Int, after: Int, ink: Ink, is_thin: Bool }
 
@@ -34,15 +37,16 @@ fn uneven_step_from(start: Point, edge: Edge, grid: Grid) -> Step? {
   previous = start.moved(-right, -down)
   if not edge.has(start, grid) or edge.has(previous, grid) { return none }
   length = edge.run(start, right, down, grid)
+  if length > longest_step { return none }
   next = start.moved(right * length, down * length)
 
   for rise in [1, -1] {
     (x, y) = (edge.out.x * rise, edge.out.y * rise)
-    before = edge.run(previous.moved(-x, -y), -right, -down, grid)
-    after = edge.run(next.moved(x, y), right, down, grid)
+    before = edge.whole_step(previous.moved(-x, -y), -right, -down, grid)
+    after = edge.whole_step(next.moved(x, y), right, down, grid)
     if before == 0 or after == 0 or min(before, after) <= length <= max(before, after) { continue }
     points = List.filled_by(length, index => start.moved(right * index, down * index))
-    is_thin = points.all(point => grid.at(point.moved(-edge.out.x, -edge.out.y)) != edge.ink)
+    is_thin = points.all(point => edge.opposite().has(point, grid))
     return Step { points, before, after, ink: edge.ink, is_thin }
   }
 
@@ -60,3 +64,12 @@ fn Edge.run(self, start: Point, right: Int, down: Int, grid: Grid) -> Int {
 
   length
 }
+
+// Where another line branches from a thin one, it hides part of a step. The other side shows it
+// all.
+fn Edge.whole_step(self, start: Point, right: Int, down: Int, grid: Grid) -> Int {
+  if not @has(start, grid) { return 0 }
+  max(@run(start, right, down, grid), @opposite().run(start, right, down, grid))
+}
+
+fn Edge.opposite(self) -> Edge { Edge { ink: @ink, out: Point(-@out.x, -@out.y) } }

@@ -52,7 +52,7 @@ view Mirrors() {
       aria-pressed={hand.pen.mirror.left_right}
       on.click={hand.toggle_left_right()}
     >
-      <Icon name={icons.flip_horizontal_2}/>
+      <Icon name={icons.flip_vertical_2}/>
     </button>
     <button
       class="ghost"
@@ -61,7 +61,7 @@ view Mirrors() {
       aria-pressed={hand.pen.mirror.top_bottom}
       on.click={hand.toggle_top_bottom()}
     >
-      <Icon name={icons.flip_vertical_2}/>
+      <Icon name={icons.flip_horizontal_2}/>
     </button>
   </div>
 }
