@@ -57,9 +57,20 @@ pub fn box(from: Point, to: Point) -> List<Point> {
 }
 
 pub fn oval(from: Point, to: Point) -> List<Point> {
-  block(from, to).filter(point => {
-    is_in_oval(point, from, to) and not point.beside().all(other => is_in_oval(other, from, to))
-  })
+  block(from, to).filter(point => is_on_rim(point, from, to) and not is_rim_corner(point, from, to))
+}
+
+fn is_on_rim(point: Point, from: Point, to: Point) -> Bool {
+  is_in_oval(point, from, to) and not point.beside().all(other => is_in_oval(other, from, to))
+}
+
+// At some sizes the rim turns through a doubled corner, and is still closed without it.
+fn is_rim_corner(point: Point, from: Point, to: Point) -> Bool {
+  right = if 2 * point.x < from.x + to.x { 1 } else { -1 }
+  down = if 2 * point.y < from.y + to.y { 1 } else { -1 }
+  is_on_rim(point.moved(right, 0), from, to)
+    and is_on_rim(point.moved(0, down), from, to)
+    and not is_on_rim(point.moved(right, down), from, to)
 }
 
 // This measures from the center, in halves of a pixel.

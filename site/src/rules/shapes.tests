@@ -1,3 +1,4 @@
+import ./corners
 import ./grid { Side }
 import ./sketches { Place, rows_of, sketch }
 
@@ -36,4 +37,14 @@ test "a staircase loses its elbows, and a right angle keeps its corner" {
   stairs = [(0, 0), (1, 0), (1, 1), (2, 1), (2, 2), (3, 2), (3, 3)].map(((x, y)) => Point(x, y))
   expect shown(4, without_elbows(stairs)) == "1... .1.. ..1. ...1"
   expect shown(3, without_elbows(trail([Point(0, 0), Point(2, 0), Point(2, 2)]))) == "111 ..1 ..1"
+}
+
+test "an oval holds a fill in, and has no doubled corners" {
+  for corner in block(Point(3, 3), Point(20, 20)) {
+    var grid = Grid.blank(22)
+    for point in oval(Point(1, 1), corner) { grid.set(point, 1) }
+
+    expect not region(grid, Point(0, 0)).has(Point((corner.x + 1) / 2, (corner.y + 1) / 2))
+    expect grid.points().all(point => corners.ink_behind(grid, point) is none)
+  }
 }
