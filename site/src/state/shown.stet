@@ -3,11 +3,12 @@ import ../rules/grid { Grid, Point, Side }
 import ../rules/icon { Change, Icon }
 import ../rules/svg { Layer }
 import ./gesture
+import ./mixing
 import ./workshop
 
 pub data Version { key side: Side, grid: Grid, layers: List<Layer>, retouched: List<Point> }
 
-pub live icon = changed(workshop.icon, gesture.change)
+pub live icon = changed(changed(workshop.icon, mixing.trial), gesture.change)
 
 pub live versions = @icon.sides().map(side => {
   grid = @icon.version(side)

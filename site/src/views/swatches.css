@@ -21,3 +21,7 @@
 .transparent {
   background: repeating-conic-gradient(#c9c8d6 0 25%, #fff 0 50%) 0 0 / 50% 50%;
 }
+
+.mixer { display: flex; align-items: center; gap: 0.6rem; margin-top: 0.3rem }
+.mixer input { flex: 1 }
+.hex { font-family: ui-monospace, monospace }

@@ -1,6 +1,10 @@
-import ../rules/grid { clear }
+import icons { Icon }
+import ../rules/grid { Ink, clear }
+import ../rules/palette { Rgb }
 import ../state/hand
+import ../state/mixing
 import ../state/shown
+import ../state/workshop
 
 pub view Swatches() {
   <section aria-label="Palette">
@@ -22,6 +26,48 @@ pub view Swatches() {
           on.click={hand.choose_ink(ink)}
         ></button>
       }
+      <button
+        class="ghost swatch"
+        aria-label="Add a color"
+        data-tip="Add a color"
+        disabled={workshop.icon.palette.free_ink() is none}
+        on.click={mixing.add_color()}
+      >
+        <Icon name={icons.plus}/>
+      </button>
     </div>
+    if shown.icon.palette.colors.get(hand.pen.ink) is some(color) {
+      <Mixer ink={hand.pen.ink} color={color}/>
+    }
   </section>
+}
+
+view Mixer(ink: Ink, color: Rgb) {
+  is_used = workshop.icon.uses(ink)
+
+  <div class="mixer">
+    <input
+      type="color"
+      aria-label="Change this color"
+      data-tip="Change this color"
+      value={color.hex()}
+      on.input={mixing.try_color(ink, value)}
+      on.change={mixing.keep_trial()}
+      on.blur={mixing.keep_trial()}
+    />
+    <span class="hex">{color.hex()}</span>
+    <button
+      class="ghost icon"
+      aria-label="Remove this color"
+      data-tip="Remove this color"
+      disabled={is_used or workshop.icon.palette.colors.size == 1}
+      on.click={workshop.apply(:remove_color(ink))}
+    >
+      <Icon name={icons.trash}/>
+    </button>
+  </div>
+  <small class="muted">
+    "Changing a color repaints every size."
+    if is_used { " This one is in use, so it can't be removed." }
+  </small>
 }

@@ -1,0 +1,43 @@
+import test_tabs { css, open_tab }
+import ./driving { black, choose_size, drag, open_blank, painted, red, yellow }
+
+with test_tabs
+
+test "changing a color repaints every size, as one step" {
+  tab = open_tab("/")
+  small = ".day [data-side='24']"
+  flame = painted(tab, yellow, picture: small)
+  tab.click(yellow)
+
+  // Contrast decides between two thin lines, so this green is just as bright as the yellow.
+  tab.type("Change this color", "#a0ffa0")
+  tab.click("Brush")
+  expect flame != "" and painted(tab, "#a0ffa0", picture: small) == flame
+  expect painted(tab, yellow) == ""
+  tab.click("Undo")
+  expect painted(tab, yellow, picture: small) == flame and tab.is_disabled("Undo")
+}
+
+test "a new color is ready to paint with, until the palette is full" {
+  tab = open_blank()
+  tab.click("Add a color")
+  tab.type("Change this color", "#123456")
+  drag(tab, [(3, 3)])
+  expect painted(tab, "#123456") == "3,3"
+  for _ in 13..24 { tab.click("Add a color") }
+
+  expect tab.is_disabled("Add a color")
+}
+
+test "a color that only a retouch uses can't be removed until that's released" {
+  tab = open_blank()
+  choose_size(tab, 12)
+  tab.click(red)
+  drag(tab, [(3, 3)])
+  expect tab.is_disabled("Remove this color")
+  tab.click("Release all")
+  tab.click("Remove this color")
+  expect tab.count(css("[aria-label='{red}']")) == 0
+  drag(tab, [(4, 4)])
+  expect painted(tab, black) == "4,4"
+}

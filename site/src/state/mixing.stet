@@ -1,0 +1,27 @@
+// Changing the palette.
+import ../rules/grid { Ink }
+import ../rules/icon { Change }
+import ../rules/palette { Rgb }
+import ./hand
+import ./workshop
+
+const first_shade = Rgb { red: 155, green: 107, blue: 240 }
+
+// The color that's being tried in the picker. It shows at once, and is one step to undo when
+// chosen.
+pub var trial: Change? = none
+
+pub fn try_color(ink: Ink, hex: Str) {
+  color = Rgb.parse(hex) else return
+  @trial = :set_color(ink, color)
+}
+
+pub fn keep_trial() {
+  if @trial.take() is some(change) { workshop.apply(change) }
+}
+
+pub fn add_color() {
+  ink = workshop.icon.palette.free_ink() else return
+  workshop.apply(:set_color(ink, first_shade))
+  hand.choose_ink(ink)
+}
