@@ -1,3 +1,5 @@
+import widgets/dialog
+import widgets/toasts
 import widgets/tooltips
 import ./views/flaw_list { FlawList }
 import ./views/previews { Previews }
@@ -18,6 +20,8 @@ view Page() {
       <Previews/>
       <FlawList/>
     </aside>
+    <dialog.ConfirmDialog/>
+    <toasts.ToastList/>
     <tooltips.Tooltips/>
   </div>
 }

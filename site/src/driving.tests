@@ -5,8 +5,8 @@ pub const board = css("#board")
 
 pub fn open_blank() -> BrowserTab {
   tab = open_tab("/")
-  tab.click("File")
-  tab.click("New 32 × 32 icon")
+  tab.click("New")
+  tab.click("Blank, 32 × 32")
   tab
 }
 

@@ -66,12 +66,18 @@ pub fn Grid.points(self) -> List<Point> {
   List.filled_by(@side * @side, index => Point(index % @side, index / @side))
 }
 
-// Reads a drawing from the source, which has a line for each row. A hexadecimal digit is an ink,
-// and anything else is transparent.
+const letters = ".123456789abcdefghijklmnopqrstuvwxyz"
+
+// A line for each row, with a letter for each pixel's ink.
+pub fn Grid.drawing(self) -> List<Text> {
+  @rows.map(row => row.map(ink => letters[ink]).utf8_lossy())
+}
+
+// The reverse of `drawing`. Whatever is missing or isn't an ink's letter is transparent.
 pub fn Grid.drawn(side: Side, drawing: Str) -> Grid {
   var grid = Grid.blank(side)
   for y, line in drawing.lines() {
-    for x, letter in line.bytes { grid.set(Point(x, y), u8(letter.to_digit(16) else 0)) }
+    for x, letter in line.bytes { grid.set(Point(x, y), u8(letter.to_digit(36) else 0)) }
   }
 
   grid

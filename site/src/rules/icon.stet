@@ -2,6 +2,7 @@
 // versions are worked out from them, so they can never fall behind.
 import ./derive { derive, keeps_to }
 import ./grid { Grid, Ink, Point, Side }
+import ./icon_file { IconFile }
 import ./palette { Palette, Rgb }
 
 pub const large_sides: List<Side> = [32, 48, 64]
@@ -25,6 +26,11 @@ pub type Change =
   | remove_color(ink: Ink)
   | rename(name: Text)
 
+// The change that paints every pixel of a size as it is in `grid`.
+pub fn repaint(grid: Grid) -> Change {
+  :paint(grid.side, grid.points().map(point => Dab { point, ink: grid.at(point) }))
+}
+
 pub type Icon {
   pub readonly name: Text,
   pub readonly palette: Palette,
@@ -34,8 +40,16 @@ pub type Icon {
   claim keeps_to(@large, @palette)
   claim every _, ink in @retouches { @palette.offers(ink) }
 
-pub fn Icon.blank(name: Str, side: Side) -> Icon {
-  Icon { name, palette: Palette.starter(), large: Grid.blank(side) }
+pub Icon is StandIn {
+  fn stand_in(self) -> IconFile { IconFile.of(self) }
+
+  fn from_stand_in(take file: IconFile) -> Icon? { file.icon() }
+}
+
+const starter_palette = Palette.starter()
+
+pub fn Icon.blank(name: Str, side: Side, palette: Palette = starter_palette) -> Icon {
+  Icon { name, palette, large: Grid.blank(side) }
 }
 
 // Every size of the icon, from the largest down.
@@ -102,6 +116,12 @@ pub fn Icon.apply(edit self, change: Change) {
     :remove_color(ink) => if not @uses(ink) { @palette.remove(ink) }
     :rename(name) => @name = name
   }
+}
+
+pub fn Icon.after(self, change: Change?) -> Icon {
+  var changed = copy self
+  if change is some(made) { changed.apply(made) }
+  changed
 }
 
 fn Icon.paint_large(edit self, dabs: [Dab]) {

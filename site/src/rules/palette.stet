@@ -2,7 +2,7 @@
 import colors { Color }
 import ./grid { Ink, clear }
 
-pub const max_colors = 24
+const max_colors = 24
 
 // A color with no transparency, so that a pixel is either opaque or clear.
 pub data Rgb { red: u8, green: u8, blue: u8 }
@@ -23,7 +23,7 @@ pub fn Rgb.brightness(self) -> Int { (3 * Int(@red) + 6 * Int(@green) + @blue) /
 
 // A color keeps its ink for as long as it's in the palette, whichever others come and go.
 pub type Palette { pub readonly colors: Map<Ink, Rgb> }
-  claim not @colors.has(clear)
+  claim every ink, _ in @colors { 1 <= ink <= max_colors }
   claim @colors.size >= 1
 
 const starter_colors = [
@@ -37,6 +37,11 @@ pub fn Palette.starter() -> Palette {
     found[u8(index + 1)] = Rgb.parse(hex) else panic("a starter color is misspelled")
   }
 
+  Palette { colors: found }
+}
+
+pub fn Palette.of(found: Map<Ink, Rgb>) -> Palette? {
+  if found.is_empty() or not found.all((ink, _) => 1 <= ink <= max_colors) { return none }
   Palette { colors: found }
 }
 
@@ -62,7 +67,7 @@ pub fn Palette.free_ink(self) -> Ink? {
 
 // Adds a color, or changes the one that has this ink.
 pub fn Palette.set(edit self, ink: Ink, color: Rgb) {
-  if ink != clear { @colors[ink] = color }
+  if 1 <= ink <= max_colors { @colors[ink] = color }
 }
 
 // The last color stays, so that there's always one to draw with.

@@ -1,6 +1,6 @@
 // Icons to start from.
 import ./grid { Grid, Side }
-import ./icon { Dab, Icon }
+import ./icon { Icon, repaint }
 
 const rocket_drawing: Str = embed "samples/rocket.txt"
 const potion_drawing: Str = embed "samples/potion.txt"
@@ -13,8 +13,7 @@ pub table Sample | title: Str | side: Side | drawing: Str {
 }
 
 pub fn Sample.icon(self) -> Icon {
-  drawing = Grid.drawn(@side, @drawing)
-  var icon = Icon.blank(@title, @side)
-  icon.apply(:paint(@side, drawing.points().map(point => Dab { point, ink: drawing.at(point) })))
-  icon
+  var made = Icon.blank(@title, @side)
+  made.apply(repaint(Grid.drawn(@side, @drawing)))
+  made
 }

@@ -24,12 +24,4 @@ pub fn patchwork(side: Side, patches: [Patch]) -> Grid {
 pub fn sketch(side: Side, rows: Str) -> Grid { Grid.drawn(side, rows.replace(" ", "\n")) }
 
 // The reverse of `sketch`.
-pub fn rows_of(grid: Grid) -> Text {
-  var text = ""
-  for point in grid.points() {
-    if point.x == 0 and point.y > 0 { text.add(" ") }
-    text.add(if grid.at(point) == clear { "." } else { grid.at(point).hex(1) })
-  }
-
-  text
-}
+pub fn rows_of(grid: Grid) -> Text { grid.drawing().join(" ") }

@@ -1,6 +1,5 @@
 // What the page draws, which is the icon as it will be once the change in progress is made.
 import ../rules/grid { Grid, Point, Side }
-import ../rules/icon { Change, Icon }
 import ../rules/svg { Layer }
 import ./gesture
 import ./mixing
@@ -8,7 +7,7 @@ import ./workshop
 
 pub data Version { key side: Side, grid: Grid, layers: List<Layer>, retouched: List<Point> }
 
-pub live icon = changed(changed(workshop.icon, mixing.trial), gesture.change)
+pub live icon = workshop.icon.after(mixing.trial).after(gesture.change)
 
 pub live versions = @icon.sides().map(side => {
   grid = @icon.version(side)
@@ -17,8 +16,3 @@ pub live versions = @icon.sides().map(side => {
 
 pub live current: Version = @versions.first_where(it => it.side == workshop.side)
   else panic("the size on the board is one of the icon's")
-
-fn changed(take draft: Icon, change: Change?) -> Icon {
-  if change is some(made) { draft.apply(made) }
-  draft
-}

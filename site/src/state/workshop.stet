@@ -1,14 +1,18 @@
-// The icon, and which of its sizes is on the board.
+// The icon, which is saved in the browser, and which of its sizes is on the board.
+import storage
 import extra/undo
 import ../rules/grid { Side }
 import ../rules/icon { Change, Icon }
 import ../rules/samples { Sample }
 
-pub var icon = Sample.rocket.icon()
-
 var history = undo.History<Icon>.new(max_steps: 300)
 var chosen_side: Side? = none
 
+// Undo would erase what another tab has drawn, so that tab's change clears the history.
+live saved = storage.slot("icon", Sample.rocket.icon(), on.outside_change: @history.clear())
+
+pub live icon = @saved.value
+pub live is_unreadable = @saved.is_unreadable
 pub live can_undo = @history.can_undo()
 pub live can_redo = @history.can_redo()
 
@@ -18,15 +22,27 @@ pub live is_on_large = @side == @icon.large.side
 
 pub fn choose_side(side: Side) { @chosen_side = side }
 
-pub fn apply(change: Change) { @history.change(edit @icon, it => it.apply(change)) }
+pub fn apply(change: Change) { save_as_step(@icon.after(change)) }
 
 pub fn release_all() { apply(:release(@side, @icon.retouched(@side))) }
 
 pub fn open(other: Icon) {
-  @history.change(edit @icon, it => it = other)
+  save_as_step(other)
   @chosen_side = none
 }
 
-pub fn undo_step() { @history.undo(edit @icon) }
+pub fn undo_step() {
+  var draft = copy @icon
+  if @history.undo(edit draft) { @saved.set(draft) }
+}
 
-pub fn redo_step() { @history.redo(edit @icon) }
+pub fn redo_step() {
+  var draft = copy @icon
+  if @history.redo(edit draft) { @saved.set(draft) }
+}
+
+fn save_as_step(next: Icon) {
+  if next == @icon { return }
+  @history.record(@icon)
+  @saved.set(next)
+}

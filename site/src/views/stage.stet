@@ -12,6 +12,11 @@ import ./tool_labels { hint_for }
 
 pub view Stage() {
   <main class="stage">
+    if workshop.is_unreadable {
+      <p class="alert warning" role="alert">
+        "The icon that was saved in this browser couldn't be read, so here's the example."
+      </p>
+    }
     <tabs.Tabs
       id="sizes"
       aria-label="Sizes"

@@ -19,6 +19,9 @@ h1 {
 
 h1 img { width: 32px; height: 32px }
 
+.name { flex: 0 1 14rem; min-width: 0; font-weight: 600 }
+.name:not(:hover, :focus) { border-color: var(--border) }
+
 .actions { display: flex; gap: 0.25rem; margin-inline-start: auto }
 
 @media (width < 48rem) {

@@ -1,13 +1,41 @@
 import icons { Icon }
+import uploads
 import widgets/menus
 import ../rules/icon { large_sides }
 import ../rules/samples { Sample }
+import ../state/filing
 import ../state/workshop
 
 pub view TopBar() {
   <header class="top-bar">
     <h1><img src="/logo.svg" alt=""/><span>"Pixel Icon Workshop"</span></h1>
-    <FileMenu/>
+    <NewMenu/>
+    <uploads.FileButton
+      class="ghost icon"
+      aria-label="Open a saved file"
+      data-tip="Open a saved file"
+      accept=".json"
+      multiple={false}
+      on.files={for file in value { filing.open_file(file) }}
+    >
+      <Icon name={icons.folder_open}/>
+    </uploads.FileButton>
+    <button
+      class="ghost icon"
+      aria-label="Save as a file"
+      data-tip="Save as a file"
+      on.click={filing.save_file()}
+    >
+      <Icon name={icons.save}/>
+    </button>
+    <input
+      class="name"
+      aria-label="Name"
+      placeholder="Name"
+      maxlength="60"
+      value={workshop.icon.name}
+      on.change={workshop.apply(:rename(value))}
+    />
     <div class="actions">
       <button
         class="ghost icon"
@@ -31,17 +59,17 @@ pub view TopBar() {
   </header>
 }
 
-view FileMenu() {
+view NewMenu() {
   <menus.Menu class="ghost">
-    view label() { "File" <Icon name={icons.chevron_down}/> }
+    view label() { "New" <Icon name={icons.chevron_down}/> }
     for side in large_sides {
-      <menus.MenuItem on.click={workshop.open(icon.Icon.blank("Untitled", side))}>
-        "New {side} × {side} icon"
+      <menus.MenuItem on.click={filing.start_from(icon.Icon.blank("Untitled", side))}>
+        "Blank, {side} × {side}"
       </menus.MenuItem>
     }
     <hr/>
     for sample in Sample.all {
-      <menus.MenuItem on.click={workshop.open(sample.icon())}>
+      <menus.MenuItem on.click={filing.start_from(sample.icon())}>
         "Example: {sample.title}"
       </menus.MenuItem>
     }

@@ -1,0 +1,52 @@
+import ./samples { Sample }
+import ./sketches { Place }
+
+type AnyInk = u8 where it <= 24
+
+type Edit =
+  | draw(Place, Place, AnyInk)
+  | retouch(Place, Place, AnyInk)
+  | mix(AnyInk, Rgb)
+  | remove(AnyInk)
+
+test "a saved icon reads back the same" (name: Text, edits: List<Edit>) {
+  var made = Icon.blank(name, 32)
+  for step in edits {
+    made.apply(match step {
+      :draw(x, y, ink) => :paint(32, [Dab { point: Point(x, y), ink }])
+      :retouch(x, y, ink) => :paint(24, [Dab { point: Point(x, y), ink }])
+      :mix(ink, color) => :set_color(ink, color)
+      :remove(ink) => :remove_color(ink)
+    })
+  }
+
+  expect json.try_decode<Icon>(json.encode(made)) == made
+}
+
+test "the last ink reads back" {
+  var made = Icon.blank("", 64)
+  made.apply(:set_color(24, Rgb { red: 1, green: 2, blue: 3 }))
+  made.apply(:paint(64, [Dab { point: Point(63, 62), ink: 24 }]))
+  expect made.uses(24) and json.try_decode<Icon>(json.encode(made)) == made
+}
+
+type Damage = lost_row | short_row | lost_color | bad_hex | unknown_ink | unknown_size
+
+test "a damaged file is refused" {
+  var file = IconFile.of(Sample.potion.icon())
+  expect file.icon() is not none
+  match each(Damage.all) {
+    :lost_row => file.rows.truncate(31)
+    :short_row => file.rows[3] = "..1"
+    :lost_color => file.colors.remove_range(0, 1)
+    :bad_hex => file.colors[0].hex = "red"
+    :unknown_ink => file.retouches.push(SavedRetouch { side: 16, x: 0, y: 0, ink: 20 })
+    :unknown_size => file.retouches.push(SavedRetouch { side: 17, x: 0, y: 0, ink: 1 })
+  }
+
+  expect file.icon() is none
+}
+
+expect file_stem(" My Rocket/2! ") == "my-rocket-2"
+expect file_stem("Café") == "café"
+expect file_stem("../") == "icon"

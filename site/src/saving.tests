@@ -1,0 +1,71 @@
+import test_tabs { css, open_blank_tab, open_tab, role }
+import ./driving { black, choose_size, drag, open_blank, painted }
+
+with test_tabs
+
+const file_field = css("input[type=file]")
+
+test "the drawing, the retouches and the name outlast a reload" {
+  tab = open_blank()
+  tab.type("Name", "Dot")
+  drag(tab, [(0, 0)])
+  choose_size(tab, 16)
+  drag(tab, [(5, 6)])
+  tab.reload()
+  expect painted(tab, black) == "0,0" and tab.value("Name") == "Dot"
+  choose_size(tab, 16)
+  expect painted(tab, black) == "0,0 5,6"
+}
+
+test "two tabs that draw at once keep both strokes, and neither can undo the other's" {
+  first = open_blank()
+  second = open_tab("/")
+  driving.point_at(first, 1, 1)
+  first.pointer_down()
+  drag(second, [(2, 2)])
+  first.pointer_up()
+  expect painted(first, black) == "1,1 2,2" and painted(second, black) == "1,1 2,2"
+  expect second.is_disabled("Undo")
+  first.click("Undo")
+  expect painted(first, black) == "2,2" and first.is_disabled("Undo")
+}
+
+test "work is only replaced after asking, and a saved file brings it back" {
+  tab = open_blank()
+  drag(tab, [(1, 1)])
+  tab.click("Save as a file")
+  saved = tab.downloads()[0]
+  expect saved.name == "untitled.icon.json"
+
+  drag(tab, [(2, 2)])
+  tab.add_file(saved.name, "application/json", saved.body)
+  tab.type(file_field, saved.name)
+  tab.click("Cancel")
+  expect painted(tab, black) == "1,1 2,2"
+  tab.type(file_field, saved.name)
+  tab.click("Replace")
+  expect painted(tab, black) == "1,1"
+}
+
+test "a file that isn't an icon is refused" {
+  tab = open_tab("/")
+  tab.add_file("notes.json", "application/json", `{"name": "Notes"}`.bytes)
+  tab.type(file_field, "notes.json")
+  expect tab.is_visible("notes.json isn't an icon saved by this page.")
+  expect tab.value("Name") == "Rocket"
+}
+
+test "the page says so if what was saved can't be read" {
+  tab = open_blank_tab()
+  tab.store(:local, "icon", "[1, 2")
+  tab.visit("/")
+  expect tab.has_text(role(:alert), "couldn't be read") and tab.value("Name") == "Rocket"
+}
+
+test "drawing goes on when the browser's storage is full" {
+  tab = open_blank()
+  tab.set_storage_full(true)
+  drag(tab, [(1, 1)])
+  drag(tab, [(2, 2)])
+  expect painted(tab, black) == "1,1 2,2"
+}

@@ -1,0 +1,45 @@
+// Starting, opening and saving icons.
+import json
+import widgets/dialog
+import widgets/toasts
+import ../rules/icon { Icon }
+import ../rules/icon_file { file_stem }
+import ../rules/samples { Sample }
+import ./workshop
+
+// The fullest icon takes under a fifth of this.
+const max_file_bytes = 1_000_000
+
+// Undo doesn't outlast a reload, so this asks before it replaces anyone's work.
+pub action start_from(other: Icon) {
+  skip if running
+
+  if is_untouched(workshop.icon) { return workshop.open(other) }
+  detail = "The browser keeps one icon. To keep this one too, cancel and save it as a file first."
+  if await dialog.confirm("Replace this icon?", detail: detail, accept: "Replace") {
+    workshop.open(other)
+  }
+}
+
+fn is_untouched(icon: Icon) -> Bool {
+  icon == Icon.blank(icon.name, icon.large.side) or Sample.all.any(it => it.icon() == icon)
+}
+
+pub action open_file(file: File) {
+  restart if running
+
+  text = if Files.size(file) <= max_file_bytes { await Files.read_text(file) } else { none }
+  match json.try_decode<Icon>(text else "") {
+    some(opened) => start_from(opened)
+    none => toasts.show("{Files.name(file)} isn't an icon saved by this page.", kind: :error)
+  }
+}
+
+pub fn save_file() {
+  download(".icon.json", "application/json", json.encode(workshop.icon))
+}
+
+// The file is named after the icon.
+pub fn download(ending: Str, content_type: Str, text: Str) {
+  Files.download(Files.from_bytes(file_stem(workshop.icon.name) + ending, content_type, text))
+}
