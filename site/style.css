@@ -5,6 +5,7 @@
 :root {
   --font-size: 14px;
   --pin: #6545e8;
+  --mount: light-dark(#dddbe8, #5b5a6b);
   --bench: light-dark(#ecebf3, #131219);
   --check-light: light-dark(#fafafc, #4d4c5a);
   --check-dark: light-dark(#ebebf1, #454452);
@@ -36,6 +37,9 @@ aside h2 {
   letter-spacing: 0.07em;
   text-transform: uppercase;
 }
+
+dialog.roomy { width: min(56rem, 100% - 1.5rem); max-width: none }
+dialog.roomy h2 { margin: 0 }
 
 @media (width < 60rem) {
   .workshop {

@@ -1,6 +1,8 @@
 import widgets/dialog
 import widgets/toasts
 import widgets/tooltips
+import ./state/overlay
+import ./views/export_dialog { ExportDialog }
 import ./views/flaw_list { FlawList }
 import ./views/previews { Previews }
 import ./views/stage { Stage }
@@ -20,6 +22,10 @@ view Page() {
       <Previews/>
       <FlawList/>
     </aside>
+    match overlay.current {
+      some(:export) => <ExportDialog on.close={overlay.close()}/>
+      none => {}
+    }
     <dialog.ConfirmDialog/>
     <toasts.ToastList/>
     <tooltips.Tooltips/>

@@ -118,7 +118,7 @@ pub fn Icon.apply(edit self, change: Change) {
   }
 }
 
-pub fn Icon.after(self, change: Change?) -> Icon {
+pub fn Icon.after(self, change: read Change?) -> Icon {
   var changed = copy self
   if change is some(made) { changed.apply(made) }
   changed

@@ -16,7 +16,7 @@ pub fn set_marked(kind: Kind, is_marked: Bool) {
   if not is_marked { @hidden_kinds.push(kind) }
 }
 
-pub fn spotlight(flaw: Flaw?) { @spotlit = flaw }
+pub fn spotlight(take flaw: Flaw?) { @spotlit = flaw }
 
 // On a smaller size, a mend is a retouch like any other.
 pub fn mend(chosen: [Flaw]) {

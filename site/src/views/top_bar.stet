@@ -4,6 +4,7 @@ import widgets/menus
 import ../rules/icon { large_sides }
 import ../rules/samples { Sample }
 import ../state/filing
+import ../state/overlay
 import ../state/workshop
 
 pub view TopBar() {
@@ -55,6 +56,7 @@ pub view TopBar() {
       >
         <Icon name={icons.redo_2}/>
       </button>
+      <button class="primary" on.click={overlay.show(:export)}>"Export"</button>
     </div>
   </header>
 }

@@ -1,0 +1,63 @@
+import test_tabs { BrowserTab, css }
+import ./driving { choose_size, drag, open_blank, red }
+
+with test_tabs
+
+// A black bar that's 6 by 2, with a red retouch at 16 px.
+fn open_export() -> BrowserTab {
+  tab = open_blank()
+  tab.click("Box")
+  drag(tab, [(2, 4), (7, 5)])
+  choose_size(tab, 16)
+  tab.click(red)
+  drag(tab, [(9, 8)])
+  tab.type("Name", "Minus Sign")
+  tab.click("Export")
+  tab
+}
+
+test "the open size is exported with its retouches, and the figures describe that file" {
+  tab = open_export()
+  tab.click("Download 16 px")
+  file = tab.downloads()[0]
+  expect file.name == "minus-sign-16.svg"
+  expect file.text().lines()[1..] == [
+    `<g fill="#1f1b33">`,
+    `<rect x="1" y="2" width="3" height="1"/>`,
+    "</g>",
+    `<g fill="#ef4b57">`,
+    `<rect x="9" y="8" width="1" height="1"/>`,
+    "</g>",
+    "</svg>",
+  ]
+  expect tab.texts(css("dialog figcaption")) == ["4 pixels in 2 rectangles, {file.body.size} bytes"]
+  expect tab.has_text(css(".source"), `<rect x="9" y="8" width="1" height="1"/>`)
+}
+
+test "another size is exported as paths" {
+  tab = open_export()
+  tab.click("32 × 32")
+  tab.click("A <path> per color")
+  tab.click("Download 32 px")
+  expect tab.downloads()[0].text().lines()[1..]
+    == [`<path fill="#1f1b33" d="M2 4h6v2h-6z"/>`, "</svg>"]
+}
+
+test "every size is downloaded at once" {
+  tab = open_export()
+  tab.click("Download every size")
+  files = tab.downloads()
+  expect files.size == 4
+  for index, side in [32, 24, 16, 12] {
+    expect files[index].name == "minus-sign-{side}.svg"
+    expect files[index].text().contains("viewBox=\"0 0 {side} {side}\"")
+  }
+}
+
+test "an empty size says so" {
+  tab = open_blank()
+  tab.click("Export")
+  expect tab.is_visible("Nothing is drawn at this size yet.")
+  tab.click("Close")
+  expect tab.count(css("dialog")) == 0
+}

@@ -1,0 +1,9 @@
+// Which dialog is open.
+
+pub type Overlay = export
+
+pub var current: Overlay? = none
+
+pub fn show(overlay: Overlay) { @current = overlay }
+
+pub fn close() { @current = none }
