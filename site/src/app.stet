@@ -2,6 +2,7 @@ import widgets/dialog
 import widgets/toasts
 import widgets/tooltips
 import ./state/overlay
+import ./views/compare_dialog { CompareDialog }
 import ./views/export_dialog { ExportDialog }
 import ./views/flaw_list { FlawList }
 import ./views/previews { Previews }
@@ -24,6 +25,7 @@ view Page() {
     </aside>
     match overlay.current {
       some(:export) => <ExportDialog on.close={overlay.close()}/>
+      some(:compare) => <CompareDialog on.close={overlay.close()}/>
       none => {}
     }
     <dialog.ConfirmDialog/>

@@ -51,3 +51,17 @@ test "a tool that doesn't suit a size gives way to the brush" {
   drag(tab, [(1, 1), (2, 1)])
   expect painted(tab, black) == "1,1 2,1"
 }
+
+test "the comparison shows a plain shrink, the derived size and the retouched one" {
+  tab = open_blank()
+  drag(tab, [(4, 6), (7, 6)])
+  choose_size(tab, 16)
+  drag(tab, [(9, 9)])
+  tab.click("Compare")
+
+  // The line covers half of each of two cells.
+  expect tab.count(css("#blurred .enlarged rect")) == 2
+  expect tab.attribute(css("#blurred .enlarged [x='2'][y='3']"), "fill") == "{black}7f"
+  expect painted(tab, black, picture: "#derived .enlarged") == "2,3 3,3"
+  expect painted(tab, black, picture: "#retouched .enlarged") == "2,3 3,3 9,9"
+}

@@ -1,6 +1,6 @@
 // Which dialog is open.
 
-pub type Overlay = export
+pub type Overlay = export | compare
 
 pub var current: Overlay? = none
 

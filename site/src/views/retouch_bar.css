@@ -4,6 +4,8 @@
 p { flex: 1; margin: 0; font-size: 0.87rem; line-height: 1.2 }
 p:only-child { text-align: center }
 
+button:not(:hover) { background: var(--card) }
+
 .dog-ear {
   display: inline-block;
   width: 0.75rem;

@@ -1,5 +1,6 @@
 // The line above the board, which says what drawing there will do.
 import icons { Icon }
+import ../state/overlay
 import ../state/shown
 import ../state/workshop
 
@@ -18,6 +19,10 @@ pub view RetouchBar() {
           "{count.with_noun("pixel stays", "pixels stay")} as retouched, until released."
         </p>
       }
+      <button class="small" on.click={overlay.show(:compare)}>
+        <Icon name={icons.columns_3}/>
+        "Compare"
+      </button>
       <button class="small" disabled={count == 0} on.click={workshop.release_all()}>
         <Icon name={icons.pin_off}/>
         "Release all"
