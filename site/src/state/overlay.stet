@@ -1,6 +1,6 @@
 // Which dialog is open.
 
-pub type Overlay = export | compare
+pub type Overlay = export | compare | help
 
 pub var current: Overlay? = none
 

@@ -1,5 +1,6 @@
 // How each tool is presented.
 import icons
+import widgets/shortcuts { Keys }
 import ../rules/stroke { Tool }
 
 pub table label_of(tool: Tool) -> Str {
@@ -35,4 +36,16 @@ pub table picture_of(tool: Tool) -> icons.Drawing {
   :move    => icons.move
   :picker  => icons.pipette
   :release => icons.pin_off
+}
+
+pub table key_for(tool: Tool) -> Keys {
+  :brush   => "b"
+  :eraser  => "e"
+  :fill    => "f"
+  :line    => "l"
+  :box     => "u"
+  :oval    => "o"
+  :move    => "v"
+  :picker  => "i"
+  :release => "r"
 }

@@ -1,7 +1,7 @@
 import icons { Icon }
 import ../rules/stroke { Tool, Width }
 import ../state/hand
-import ./tool_labels { label_of, picture_of }
+import ./tool_labels { key_for, label_of, picture_of }
 
 const widths: List<Width> = [1, 2, 3]
 
@@ -12,6 +12,8 @@ pub view Toolbox() {
       for tool in Tool.all {
         <button
           class="ghost tool"
+          data-tip={label_of(tool)}
+          data-tip-keys={key_for(tool).upper_ascii()}
           aria-pressed={hand.pen.tool == tool}
           disabled={not hand.can_use(tool)}
           on.click={hand.choose_tool(tool)}

@@ -56,6 +56,9 @@ pub view TopBar() {
       >
         <Icon name={icons.redo_2}/>
       </button>
+      <button class="ghost icon" aria-label="Help" data-tip="Help" on.click={overlay.show(:help)}>
+        <Icon name={icons.circle_question_mark}/>
+      </button>
       <button class="primary" on.click={overlay.show(:export)}>"Export"</button>
     </div>
   </header>

@@ -1,0 +1,60 @@
+import test_tabs { css, open_tab }
+import ./driving { black, board, drag, open_blank, painted, point_at, red }
+
+with test_tabs
+
+test "keys choose a size, a tool and a mirror, and undo and redo" {
+  tab = open_blank()
+  for key in ["3", "l", "shift+m"] { tab.press(key) }
+
+  drag(tab, [(0, 0), (9, 9), (1, 0)])
+  tab.press("ctrl+z")
+  expect painted(tab, black) == ""
+  tab.press("ctrl+shift+z")
+  expect painted(tab, black) == "0,0 1,0 0,15 1,15"
+}
+
+test "Escape drops a stroke, even if the pointer goes on" {
+  tab = open_blank()
+  point_at(tab, 1, 1)
+  tab.pointer_down()
+  tab.press("escape")
+  point_at(tab, 5, 1)
+  tab.pointer_up()
+  expect painted(tab, black) == ""
+}
+
+test "other shortcuts wait for a stroke to end" {
+  tab = open_blank()
+  point_at(tab, 1, 1)
+  tab.pointer_down()
+  tab.press("ctrl+z")
+  tab.press("2")
+  tab.pointer_up()
+  expect painted(tab, black) == "1,1" and tab.attribute(board, "viewBox") == "0 0 32 32"
+}
+
+test "typing a name runs no shortcuts" {
+  tab = open_tab("/")
+  tab.type("Name", "fox 2")
+  expect tab.attribute("Brush", "aria-pressed") == "true" and tab.count(css("dialog")) == 0
+}
+
+test "the right button erases, and Alt picks a color" {
+  tab = open_blank()
+  drag(tab, [(1, 1), (2, 1)])
+  point_at(tab, 1, 1)
+  tab.right_click(board)
+  tab.click(red)
+  tab.key_down("alt")
+  drag(tab, [(2, 1)])
+  tab.key_up("alt")
+  drag(tab, [(8, 8)])
+  expect painted(tab, black) == "2,1 8,8"
+}
+
+test "the help lists this icon's sizes" {
+  tab = open_blank()
+  tab.press("?")
+  expect tab.is_visible("Open 12 px")
+}
