@@ -61,3 +61,5 @@ test "neither a long straight edge nor a branch makes an uneven step" {
     )
   ) == []
 }
+
+test "the stem of a fork isn't an uneven step" { expect found_in("1...1. .111.. ....1.") == [] }

@@ -3,7 +3,7 @@
 import ./grid { Grid, Ink, Point, clear }
 
 // Anything longer reads as a straight edge, and not as a step in a slope.
-const longest_step = 8
+const longest_step = 6
 
 // The pixels of a step, and the lengths of the steps on each side of it.
 pub data Step { points: List<Point>, before: Int, after: Int, ink: Ink, is_thin: Bool }
@@ -39,6 +39,7 @@ fn uneven_step_from(start: Point, edge: Edge, grid: Grid) -> Step? {
   length = edge.run(start, right, down, grid)
   if length > longest_step { return none }
   next = start.moved(right * length, down * length)
+  if edge.forks_at(previous, grid) or edge.forks_at(next, grid) { return none }
 
   for rise in [1, -1] {
     (x, y) = (edge.out.x * rise, edge.out.y * rise)
@@ -70,6 +71,12 @@ fn Edge.run(self, start: Point, right: Int, down: Int, grid: Grid) -> Int {
 fn Edge.whole_step(self, start: Point, right: Int, down: Int, grid: Grid) -> Int {
   if not @has(start, grid) { return 0 }
   max(@run(start, right, down, grid), @opposite().run(start, right, down, grid))
+}
+
+// Whether the line goes round both sides of this point, and so has no one slope.
+fn Edge.forks_at(self, point: Point, grid: Grid) -> Bool {
+  if grid.at(point) == @ink { return false }
+  [1, -1].all(way => grid.at(point.moved(@out.x * way, @out.y * way)) == @ink)
 }
 
 fn Edge.opposite(self) -> Edge { Edge { ink: @ink, out: Point(-@out.x, -@out.y) } }
