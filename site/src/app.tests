@@ -1,5 +1,5 @@
 import test_tabs { css, open_tab }
-import ./driving { board, choose_size, painted, yellow }
+import ./driving { board, choose_size, drag, painted, yellow }
 
 with test_tabs
 
@@ -22,4 +22,24 @@ test "the previews are at their real size, or twice that" {
   expect tab.attribute(css(".night [data-side='16']"), "width") == "16"
   tab.click("2×")
   expect tab.attribute(css(".night [data-side='16']"), "width") == "32"
+}
+
+test "the page fits each screen, and the board holds still while it's retouched" {
+  (width, height) = each((340, 700), (390, 800), (800, 1000), (980, 640))
+  tab = open_tab("/")
+  tab.resize(width, height)
+  tab.click("New")
+  tab.click("Blank, 64 × 64")
+  tab.press("2")
+  tab.press("f")
+  driving.point_at(tab, 1, 1)
+  before = tab.bounding_box(board)
+  drag(tab, [(1, 1)])
+  expect tab.is_visible("2304 retouched") and tab.bounding_box(board) == before
+  expect before.width == before.height and not tab.overflows_horizontally(css("html"))
+}
+
+test "random use breaks nothing" {
+  set_time_limit(120s)
+  open_tab("/").run_random_steps(80)
 }

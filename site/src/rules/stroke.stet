@@ -41,7 +41,8 @@ pub fn Stroke.end(self) -> Point { @later.last() else @start }
 
 // What the stroke does to the version that it's drawn on. The picker changes nothing.
 pub fn Stroke.change(self, grid: Grid) -> Change {
-  points = @touched(grid)
+  touched = Set.of(@touched(grid))
+  points = grid.points().filter(point => touched.has(point))
   match @pen.tool {
     :release => :release(grid.side, points)
     :move => {

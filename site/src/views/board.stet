@@ -41,9 +41,10 @@ pub view Board() {
   </div>
 }
 
-// A checkerboard shows through the transparent pixels.
+// A checkerboard shows through the transparent pixels. It's finer than they are, so that it isn't
+// taken for paint.
 view Checks(side: Side) {
-  <pattern id="checks" width="2" height="2" patternUnits="userSpaceOnUse">
+  <pattern id="checks" width="1" height="1" viewBox="0 0 2 2" patternUnits="userSpaceOnUse">
     <path class="check" d="M0 0h1v2h1v-1h-2z"/>
   </pattern>
   <rect width={side} height={side} fill="url(#checks)"/>

@@ -7,7 +7,7 @@ pub view HelpDialog(on.close) {
   <dialog.Dialog class="roomy" aria-label="How it works" on.close={on.close()}>
     <DialogTitle title="How it works" on.close={on.close()}/>
     <div class="columns">
-      <div class="stack wide">
+      <div class="stack">
         <p>
           <strong>"Draw the original. "</strong>
           "The smaller sizes are derived as you draw. They keep thin outlines, and never blend colors."
@@ -33,7 +33,7 @@ pub view HelpDialog(on.close) {
           "This browser keeps your icon after each change. Nothing is sent anywhere."
         </p>
       </div>
-      <shortcuts.Sheet commands={commands.all}/>
+      <div class="keys"><shortcuts.Sheet commands={commands.all}/></div>
     </div>
   </dialog.Dialog>
 }

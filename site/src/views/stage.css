@@ -70,5 +70,8 @@
 
 @container (width < 42rem) {
   .stage :global([role="tab"]) { flex-direction: column; gap: 0.2rem }
-  .size-words { text-align: center; white-space: normal }
+  .size-words { max-width: 100%; text-align: center }
+
+  /* If this wrapped, a size's first retouch would push the board down under the finger. */
+  .size-words small { overflow: hidden; font-size: 0.68rem; text-overflow: ellipsis; white-space: nowrap }
 }

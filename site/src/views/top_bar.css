@@ -26,5 +26,12 @@ h1 img { width: 32px; height: 32px }
 
 @media (width < 48rem) {
   .top-bar { gap: 0.25rem; padding-inline: 0.5rem }
-  h1 { position: absolute; clip-path: inset(50%) }
+  h1 { width: auto }
+  h1 span { position: absolute; clip-path: inset(50%) }
+}
+
+@media (width < 32rem) {
+  .top-bar { flex-wrap: wrap }
+  h1, .name { order: -1 }
+  .name { flex-basis: calc(100% - 32px - 0.25rem) }
 }
