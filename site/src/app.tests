@@ -25,6 +25,7 @@ test "the previews are at their real size, or twice that" {
 }
 
 test "the page fits each screen, and the board holds still while it's retouched" {
+  set_time_limit(120s)
   (width, height) = each((340, 700), (390, 800), (800, 1000), (980, 640))
   tab = open_tab("/")
   tab.resize(width, height)

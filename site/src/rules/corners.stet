@@ -11,27 +11,25 @@ pub fn ink_behind(grid: Grid, point: Point) -> Ink? {
     any other: Point { grid.at(other) == ink }
   }
 
-  if grid.at(point) == clear { return none }
-  for (right, down) in [(1, 1), (1, -1), (-1, 1), (-1, -1)] {
-    if not is_doubled(grid, point, right, down) { continue }
-    vertical = grid.at(point.moved(0, -down))
-    if vertical == grid.at(point.moved(-right, -down)) { return vertical }
-    return grid.at(point.moved(-right, 0))
-  }
-
-  none
-}
-
-// The line's two arms leave the point in the directions `right` and `down`, each 1 or -1.
-fn is_doubled(grid: Grid, point: Point, right: Int, down: Int) -> Bool {
-  ink = grid.at(point)
-  arms = [(right, 0), (0, down)]
-  gaps = [(-right, 0), (0, -down), (right, down), (-right, -down)]
-  if not arms.all(((x, y)) => grid.at(point.moved(x, y)) == ink) { return false }
-  if gaps.any(((x, y)) => grid.at(point.moved(x, y)) == ink) { return false }
+  own = grid.at(point)
+  if own == clear { return none }
+  right = try lone_arm(grid, point, 1, 0)
+  down = try lone_arm(grid, point, 0, 1)
+  outside = grid.at(point.moved(-right, -down))
+  if outside == own or grid.at(point.moved(right, down)) == own { return none }
 
   // Two long arms make a right angle that was meant, such as a box's.
-  not arms.all(((x, y)) => grid.at(point.moved(2 * x, 2 * y)) == ink)
+  tips = [point.moved(2 * right, 0), point.moved(0, 2 * down)]
+  if tips.all(tip => grid.at(tip) == own) { return none }
+
+  if grid.at(point.moved(0, -down)) == outside { outside } else { grid.at(point.moved(-right, 0)) }
+}
+
+// If the line leaves the point on just one side along an axis, gives that side as 1 or -1.
+fn lone_arm(grid: Grid, point: Point, x: Int, y: Int) -> Int? {
+  goes_on = grid.at(point.moved(x, y)) == grid.at(point)
+  goes_back = grid.at(point.moved(-x, -y)) == grid.at(point)
+  if goes_on == goes_back { none } else if goes_on { 1 } else { -1 }
 }
 
 // Corners often come in pairs, of which only one may go. Taking them in this order treats the two

@@ -61,8 +61,13 @@ fn candidates(large: Grid, scale: Scale, cell: Point, palette: Palette) -> List<
   proved require keeps_to(large, palette)
   claim every candidate in result { palette.offers(candidate.ink) }
 
+  // Most cells lie wholly in a flat area, and needn't be searched for lines.
+  points = scale.points_under(cell)
+  first_ink = large.at(points[0])
+  if points.all(point => large.at(point) == first_ink) { return [Candidate { ink: first_ink }] }
+
   var standing = List<Candidate>()
-  for point in scale.points_under(cell) {
+  for point in points {
     invariant every candidate in standing { palette.offers(candidate.ink) }
 
     ink = large.at(point)

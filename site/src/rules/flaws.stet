@@ -25,7 +25,8 @@ pub fn find(grid: Grid) -> List<Flaw> {
 
 fn stray_pixels(grid: Grid) -> List<Flaw> {
   grid.points().filter_map(point => {
-    if grid.at(point) == clear { return none }
+    // One neighbor is enough to clear most pixels, and this runs at every move of a stroke.
+    if grid.at(point) == clear or grid.at(point) == grid.at(point.moved(1, 0)) { return none }
     neighbors = point.around().map(other => grid.at(other))
     if neighbors.has(grid.at(point)) { return none }
     commonest = try neighbors.max_by(ink => neighbors.count(other => other == ink))
