@@ -1,4 +1,5 @@
-import ./sketches { Patch, Place, patchwork, rows_of, sketch }
+import ./shapes
+import ./sketches { Patch, patchwork, rows_of, sketch }
 
 const starter = Palette.starter()
 
@@ -66,4 +67,22 @@ test "an icon that was only enlarged comes back as it was" (patches: List<Patch>
   for point in large.points() { large.set(point, small.at(Point(point.x / 2, point.y / 2))) }
 
   expect derive(large, 16, starter) == small
+}
+
+type Margin = Int where 0 <= it <= 9
+
+test "an outlined oval never leaks its filling" (near: (Margin, Margin), far: (Margin, Margin)) {
+  var large = Grid.blank(32)
+  for point in shapes.oval(Point(near.0, near.1), Point(31 - far.0, 31 - far.1)) {
+    large.set(point, 1)
+  }
+
+  for point in shapes.region(large, Point(16, 16)) { large.set(point, 5) }
+
+  for side in [24, 16, 12] {
+    small = derive(large, side, starter)
+    filling = small.points().filter(point => small.at(point) == 5)
+    expect not filling.is_empty()
+    expect filling.all(point => point.beside().all(other => small.at(other) != clear))
+  }
 }

@@ -91,12 +91,23 @@ spec fn aims_at(change: Change, spot: Spot, large_side: Side) -> Bool {
   }
 }
 
+// Paint that's on the board, in one of the palette's colors, becomes a retouch.
+spec fn is_kept(dab: Dab, side: Side, palette: Palette, retouches: Map<Spot, Ink>) -> Bool {
+  if palette.offers(dab.ink) and dab.point.is_within(side) {
+    retouches.has(Spot { side, point: dab.point })
+  }
+}
+
 // This is the only way to change an icon. It leaves out any part of a change that would break a
 // rule, such as paint in a color that another tab has just removed.
 pub fn Icon.apply(edit self, change: Change) {
   // A retouch lasts until it's released, or is itself painted over.
   claim every spot, ink in old @retouches {
     aims_at(change, spot, @large.side) or @retouches.get(spot) == ink
+  }
+
+  claim if change is :paint(side, dabs) and side != @large.side and @sides().has(side) {
+    every dab in dabs { is_kept(dab, side, @palette, @retouches) }
   }
 
   claim if change is :release(side, points) {
@@ -106,6 +117,9 @@ pub fn Icon.apply(edit self, change: Change) {
   // Work on a small size never harms the large one.
   claim @large == old @large or (change is :paint(side, _) and side == @large.side)
   claim @large.side == old @large.side
+
+  // Drawing never changes a color, so a retouch keeps its look as well as its ink.
+  claim identical(@palette, old @palette) or change is :set_color(_, _) | :remove_color(_)
 
   match change {
     :paint(side, dabs) if side == @large.side => @paint_large(dabs)
@@ -126,6 +140,7 @@ pub fn Icon.after(self, change: read Change?) -> Icon {
 
 fn Icon.paint_large(edit self, dabs: [Dab]) {
   claim identical(@retouches, old @retouches) and @large.side == old @large.side
+  claim identical(@palette, old @palette)
 
   for dab in dabs {
     if @palette.offers(dab.ink) { @large.set(dab.point, dab.ink) }
@@ -133,7 +148,8 @@ fn Icon.paint_large(edit self, dabs: [Dab]) {
 }
 
 fn Icon.retouch(edit self, side: Side, dabs: [Dab]) {
-  claim @large == old @large
+  claim @large == old @large and identical(@palette, old @palette)
+  claim every dab in dabs { is_kept(dab, side, @palette, @retouches) }
   claim every spot, ink in old @retouches {
     (side == spot.side and dabs.any(it => it.point == spot.point)) or @retouches.get(spot) == ink
   }

@@ -1,4 +1,5 @@
-import ./sketches { sketch }
+import ./grid { Point, clear }
+import ./sketches { Patch, patchwork, sketch }
 
 const flag = sketch(4, "1555 1555 1... 1..1")
 
@@ -23,4 +24,21 @@ test "paths have the same rectangles" {
     `<path fill="#ef4b57" d="M1 0h3v2h-3z"/>`,
     "</svg>",
   ]
+}
+
+test "the written file paints each opaque pixel once, in its color" (patches: List<Patch>) {
+  (drawn, starter) = (patchwork(32, patches), Palette.starter())
+  var fill = "", painted = Map<Point, Text>()
+  for line in document(drawn, starter, :rects).lines() {
+    parts = line.split('"').list()
+    if line.starts_with("<g ") { fill = parts[1] }
+    if not line.starts_with("<rect ") { continue }
+    [left, top, width, height] = parts.filter_map(it => it.to_int()) else panic("a broken <rect>")
+    for y in top..top + height {
+      for x in left..left + width { expect painted.put(Point(x, y), fill) is none }
+    }
+  }
+
+  opaque = drawn.points().filter(point => drawn.at(point) != clear)
+  expect painted == Map.of(opaque, point => (point, starter.colors[drawn.at(point)].hex()))
 }
