@@ -25,3 +25,10 @@ pub fn add_color() {
   workshop.apply(:set_color(ink, first_shade))
   hand.choose_ink(ink)
 }
+
+// The picker can go without a last event, as when another tab removes its color.
+task drop_orphaned_trial {
+  restart on workshop.icon.palette
+
+  if @trial is some(:set_color(ink, _)) and not workshop.icon.palette.offers(ink) { @trial = none }
+}
