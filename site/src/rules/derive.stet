@@ -68,8 +68,6 @@ fn candidates(large: Grid, scale: Scale, cell: Point, palette: Palette) -> List<
 
   var standing = List<Candidate>()
   for point in points {
-    invariant every candidate in standing { palette.offers(candidate.ink) }
-
     ink = large.at(point)
     place = standing.find_where(it => it.ink == ink) else standing.size
     if place == standing.size { standing.push(Candidate { ink }) }

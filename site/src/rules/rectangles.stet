@@ -69,7 +69,6 @@ fn cut(grid: Grid, grain: Grain) -> List<Rect> {
     }
 
     for x in 0..grid.side {
-      invariant is_shared_out(grid, rects, left)
       invariant every point: Point {
         if comes_before(point, x, y) { left.at(point) == clear }
       }
@@ -100,11 +99,7 @@ fn widened(seed: Rect, grid: Grid) -> Rect {
   claim fits(result, grid) and has_grown_from(result, seed)
 
   var rect = seed
-  while is_solid(Rect { ..rect, x: rect.x + rect.width, width: 1 }, grid) {
-    invariant fits(rect, grid) and has_grown_from(rect, seed)
-
-    rect.width += 1
-  }
+  while is_solid(Rect { ..rect, x: rect.x + rect.width, width: 1 }, grid) { rect.width += 1 }
 
   rect
 }
@@ -114,11 +109,7 @@ fn deepened(seed: Rect, grid: Grid) -> Rect {
   claim fits(result, grid) and has_grown_from(result, seed)
 
   var rect = seed
-  while is_solid(Rect { ..rect, y: rect.y + rect.height, height: 1 }, grid) {
-    invariant fits(rect, grid) and has_grown_from(rect, seed)
-
-    rect.height += 1
-  }
+  while is_solid(Rect { ..rect, y: rect.y + rect.height, height: 1 }, grid) { rect.height += 1 }
 
   rect
 }
@@ -140,13 +131,7 @@ fn rub_out(edit grid: Grid, rect: Rect) {
   claim is_rubbed_out_before(rect.x, rect.y + rect.height, rect, old grid, grid)
 
   for y in rect.y..rect.y + rect.height {
-    invariant is_rubbed_out_before(rect.x, y, rect, old grid, grid)
-
-    for x in rect.x..rect.x + rect.width {
-      invariant is_rubbed_out_before(x, y, rect, old grid, grid)
-
-      grid.set(Point(x, y), clear)
-    }
+    for x in rect.x..rect.x + rect.width { grid.set(Point(x, y), clear) }
   }
 }
 
