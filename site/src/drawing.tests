@@ -108,3 +108,21 @@ test "starting a new icon can be undone, even from a size that the old one lacks
   tab.click("Undo")
   expect tab.attribute(board, "viewBox") == "0 0 48 48"
 }
+
+test "an oval is drawn, and then moved" {
+  tab = open_blank()
+  tab.click("Oval")
+  drag(tab, [(0, 0), (2, 2)])
+  expect painted(tab, black) == "1,0 0,1 2,1 1,2"
+  tab.click("Move")
+  drag(tab, [(9, 9), (0, 0), (12, 10)])
+  expect painted(tab, black) == "4,1 3,2 5,2 4,3"
+}
+
+test "the mirror's axis and the cursor show where the paint will go" {
+  tab = open_blank()
+  tab.click("Mirror left and right")
+  point_at(tab, 1, 2)
+  expect tab.attribute(css(".axis"), "d") == "M16 0v32"
+  expect tab.attribute(css(".cursor.halo"), "d") == "M1 2h1v1h-1zM30 2h1v1h-1z"
+}
