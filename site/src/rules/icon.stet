@@ -91,10 +91,37 @@ spec fn aims_at(change: Change, spot: Spot, large_side: Side) -> Bool {
   }
 }
 
+// The ink that the dabs leave on a pixel, if they leave any. Paint only takes if it's on the board
+// and in one of the palette's colors, and a later dab covers an earlier one.
+spec fn top_coat(dabs: [Dab], spot: Spot, palette: Palette) -> Ink? {
+  last = try dabs.last()
+  takes = last.point == spot.point and spot.point.is_within(spot.side) and palette.offers(last.ink)
+  if takes { last.ink } else { top_coat(dabs[..dabs.size - 1], spot, palette) }
+}
+
 // Paint that's on the board, in one of the palette's colors, becomes a retouch.
 spec fn is_kept(dab: Dab, side: Side, palette: Palette, retouches: Map<Spot, Ink>) -> Bool {
   if palette.offers(dab.ink) and dab.point.is_within(side) {
     retouches.has(Spot { side, point: dab.point })
+  }
+}
+
+// Each pixel that the paint took on has a retouch in that ink, and every other is as it was.
+spec fn is_retouched_by(side: Side, dabs: [Dab], was: Icon, now: Icon) -> Bool {
+  every spot: Spot {
+    if spot.side == side and top_coat(dabs, spot, was.palette) is some(ink) {
+      now.retouches.get(spot) == ink
+    } else {
+      now.retouches.get(spot) == was.retouches.get(spot)
+    }
+  }
+}
+
+// The same, for the pixels of the large version.
+spec fn is_painted_by(dabs: [Dab], was: Icon, now: Icon) -> Bool {
+  every point: Point {
+    coat = top_coat(dabs, Spot { side: was.large.side, point }, was.palette)
+    now.large.at(point) == (coat else was.large.at(point))
   }
 }
 
@@ -106,8 +133,24 @@ pub fn Icon.apply(edit self, change: Change) {
     aims_at(change, spot, @large.side) or @retouches.get(spot) == ink
   }
 
+  // No retouch appears on a pixel that the change wasn't aimed at.
+  claim every spot, _ in @retouches {
+    aims_at(change, spot, @large.side) or (old @retouches).has(spot)
+  }
+
   claim if change is :paint(side, dabs) and side != @large.side and @sides().has(side) {
     every dab in dabs { is_kept(dab, side, @palette, @retouches) }
+  }
+
+  // A painted pixel gets the ink that it was painted in, at whichever size.
+  claim if change is :paint(side, dabs) {
+    if side == @large.side {
+      is_painted_by(dabs, old self, self)
+    } else if @sides().has(side) {
+      is_retouched_by(side, dabs, old self, self)
+    } else {
+      identical(self, old self)
+    }
   }
 
   claim if change is :release(side, points) {
@@ -141,6 +184,7 @@ pub fn Icon.after(self, change: read Change?) -> Icon {
 fn Icon.paint_large(edit self, dabs: [Dab]) {
   claim identical(@retouches, old @retouches) and @large.side == old @large.side
   claim identical(@palette, old @palette)
+  claim is_painted_by(dabs, old self, self)
 
   for dab in dabs {
     if @palette.offers(dab.ink) { @large.set(dab.point, dab.ink) }
@@ -150,6 +194,7 @@ fn Icon.paint_large(edit self, dabs: [Dab]) {
 fn Icon.retouch(edit self, side: Side, dabs: [Dab]) {
   claim @large == old @large and identical(@palette, old @palette)
   claim every dab in dabs { is_kept(dab, side, @palette, @retouches) }
+  claim is_retouched_by(side, dabs, old self, self)
   claim every spot, ink in old @retouches {
     (side == spot.side and dabs.any(it => it.point == spot.point)) or @retouches.get(spot) == ink
   }

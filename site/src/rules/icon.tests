@@ -9,6 +9,7 @@ fn dot(side: Side, x: Int, y: Int, ink: Ink) -> Change {
 }
 
 expect Icon.blank("", 32).sides() == [32, 24, 16, 12]
+expect Icon.blank("", 48).sides() == [48, 32, 24, 16]
 expect Icon.blank("", 64).sides() == [64, 48, 32, 24, 16]
 
 test "a retouch outlasts a repaint of the large version, until it's released" {
