@@ -64,6 +64,16 @@ pub fn Icon.version(self, side: Side) -> Grid {
     }
   }
 
+  claim if side == @large.side { result == @large }
+
+  // Wherever there's no retouch, a smaller size follows the original.
+  claim if side != @large.side {
+    every point: Point {
+      @retouches.has(Spot { side, point })
+        or result.at(point) == derive(@large, side, @palette).at(point)
+    }
+  }
+
   if side == @large.side { return @large }
   var small = derive(@large, side, @palette)
   for spot, ink in @retouches {
@@ -74,6 +84,8 @@ pub fn Icon.version(self, side: Side) -> Grid {
 }
 
 pub fn Icon.retouched(self, side: Side) -> List<Point> {
+  claim every point: Point { result.has(point) == @retouches.has(Spot { side, point }) }
+
   @retouches.keys().filter(spot => spot.side == side).map(spot => spot.point)
 }
 
@@ -91,12 +103,20 @@ spec fn aims_at(change: Change, spot: Spot, large_side: Side) -> Bool {
   }
 }
 
-// The ink that the dabs leave on a pixel, if they leave any. Paint only takes if it's on the board
-// and in one of the palette's colors, and a later dab covers an earlier one.
+// Paint only takes if it's on the board, and in one of the palette's colors.
+spec fn takes(dab: Dab, spot: Spot, palette: Palette) -> Bool {
+  dab.point == spot.point and spot.point.is_within(spot.side) and palette.offers(dab.ink)
+}
+
+// The ink that the dabs leave on a pixel, if they leave any. A later dab covers an earlier one.
 spec fn top_coat(dabs: [Dab], spot: Spot, palette: Palette) -> Ink? {
+  claim match result {
+    some(ink) => dabs.any(dab => takes(dab, spot, palette) and dab.ink == ink)
+    none => not dabs.any(dab => takes(dab, spot, palette))
+  }
+
   last = try dabs.last()
-  takes = last.point == spot.point and spot.point.is_within(spot.side) and palette.offers(last.ink)
-  if takes { last.ink } else { top_coat(dabs[..dabs.size - 1], spot, palette) }
+  if takes(last, spot, palette) { last.ink } else { top_coat(dabs[..dabs.size - 1], spot, palette) }
 }
 
 // Paint that's on the board, in one of the palette's colors, becomes a retouch.
@@ -179,6 +199,29 @@ pub fn Icon.after(self, change: read Change?) -> Icon {
   var changed = copy self
   if change is some(made) { changed.apply(made) }
   changed
+}
+
+// What the designer sees: a pixel that she has just released is the derived one again.
+pub proof fn released_pixel_is_derived(icon: Icon, side: Side, points: List<Point>, point: Point) {
+  require side != icon.large.side and points.has(point)
+
+  claim if derive(icon.large, side, icon.palette) returns derived {
+    if icon.after(some(:release(side, points))).version(side) returns shown {
+      shown.at(point) == derived.at(point)
+    }
+  }
+}
+
+// And a pixel that she has just painted shows her color, at any size.
+pub proof fn painted_pixel_shows(icon: Icon, side: Side, dabs: List<Dab>, dab: Dab) {
+  require icon.sides().has(side) and dab.point.is_within(side) and icon.palette.offers(dab.ink)
+  require dabs.has(dab) and dabs.all(other => other.point != dab.point or other.ink == dab.ink)
+
+  claim if icon.after(some(:paint(side, dabs))).version(side) returns shown {
+    shown.at(dab.point) == dab.ink
+  }
+
+  prove top_coat(dabs, Spot { side, point: dab.point }, icon.palette) == dab.ink
 }
 
 fn Icon.paint_large(edit self, dabs: [Dab]) {
