@@ -3,7 +3,7 @@
 import ./derive { derive, keeps_to }
 import ./grid { Grid, Ink, Point, Side }
 import ./icon_file { IconFile }
-import ./palette { Palette, Rgb }
+import ./palette { Palette, Rgb, differ_only_in, is_color }
 
 pub const large_sides: List<Side> = [32, 48, 64]
 
@@ -183,6 +183,19 @@ pub fn Icon.apply(edit self, change: Change) {
 
   // Drawing never changes a color, so a retouch keeps its look as well as its ink.
   claim identical(@palette, old @palette) or change is :set_color(_, _) | :remove_color(_)
+
+  // A change to one color leaves the others as they were.
+  claim if change is :set_color(ink, _) | :remove_color(ink) {
+    differ_only_in(ink, old @palette, @palette)
+  }
+
+  claim if change is :set_color(ink, color) and is_color(ink) { @palette.colors.get(ink) == color }
+
+  // So a retouch only looks different if its own color is set.
+  claim every _, ink in old @retouches {
+    @palette.colors.get(ink) == (old @palette).colors.get(ink)
+      or (change is :set_color(changed, _) and changed == ink)
+  }
 
   match change {
     :paint(side, dabs) if side == @large.side => @paint_large(dabs)

@@ -65,13 +65,29 @@ pub fn Palette.free_ink(self) -> Ink? {
   none
 }
 
+// Whether a color can have this ink.
+pub spec fn is_color(ink: Ink) -> Bool { 1 <= ink <= max_colors }
+
+// Every other ink has the same color in both palettes, or is in neither.
+pub spec fn differ_only_in(ink: Ink, was: Palette, now: Palette) -> Bool {
+  every other: Ink {
+    other == ink or now.colors.get(other) == was.colors.get(other)
+  }
+}
+
 // Adds a color, or changes the one that has this ink.
 pub fn Palette.set(edit self, ink: Ink, color: Rgb) {
+  claim if is_color(ink) { @colors.get(ink) == color }
+  claim differ_only_in(ink, old self, self)
+
   if 1 <= ink <= max_colors { @colors[ink] = color }
 }
 
 // The last color stays, so that there's always one to draw with.
 pub fn Palette.remove(edit self, ink: Ink) {
+  claim differ_only_in(ink, old self, self)
+  claim not @colors.has(ink) or identical(self, old self)
+
   others = @colors.filter((other, _) => other != ink)
   if not others.is_empty() { @colors = others }
 }
