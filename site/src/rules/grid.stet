@@ -63,6 +63,10 @@ pub fn Grid.has(self, ink: Ink) -> Bool {
 
 // Every pixel, in reading order.
 pub fn Grid.points(self) -> List<Point> {
+  claim every point: Point { result.has(point) == point.is_within(@side) } by {
+    prove if point.is_within(@side) { result.get(point.y * @side + point.x) == point }
+  }
+
   List.filled_by(@side * @side, index => Point(index % @side, index / @side))
 }
 

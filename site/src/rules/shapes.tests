@@ -33,6 +33,17 @@ test "a trail has no gaps and keeps its ends, with or without elbows" (
   expect is_joined(joined) and joined.first() == points.first() and joined.last() == points.last()
 }
 
+test "a line is one pixel thick, and stays within a pixel of the true one" (
+  from: (Place, Place),
+  to: (Place, Place),
+) {
+  (across, down) = (to.0 - from.0, to.1 - from.1)
+  length = max(across.abs(), down.abs())
+  points = line(Point(from.0, from.1), Point(to.0, to.1))
+  expect points.size == length + 1
+  expect points.all(it => ((it.x - from.0) * down - (it.y - from.1) * across).abs() <= length)
+}
+
 test "a staircase loses its elbows, and a right angle keeps its corner" {
   stairs = [(0, 0), (1, 0), (1, 1), (2, 1), (2, 2), (3, 2), (3, 3)].map(((x, y)) => Point(x, y))
   expect shown(4, without_elbows(stairs)) == "1... .1.. ..1. ...1"

@@ -1,4 +1,5 @@
 // Grids for the other tests to work on.
+import random
 import ./grid { Grid, Ink, Point, Side, clear }
 
 pub type Place = Int where 0 <= it < 32
@@ -16,6 +17,15 @@ pub fn patchwork(side: Side, patches: [Patch]) -> Grid {
       for right in 0..patch.width { grid.set(Point(patch.x + right, patch.y + down), patch.ink) }
     }
   }
+
+  grid
+}
+
+// Noise in up to three colors, which soon has every way that a few pixels can meet.
+pub fn speckles(side: Side, seed: u32) -> Grid {
+  var grid = Grid.blank(side), dice = random.new(seed)
+  inks = 2 + dice.below(3)
+  for point in grid.points() { grid.set(point, u8(dice.below(inks))) }
 
   grid
 }

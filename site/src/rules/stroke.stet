@@ -39,8 +39,43 @@ pub data Stroke { pen: Pen, start: Point, later: List<Point> = [] }
 
 pub fn Stroke.end(self) -> Point { @later.last() else @start }
 
+// Whether a dab has the ink that the tool should leave there.
+spec fn is_meant(dab: Dab, stroke: Stroke, grid: Grid) -> Bool {
+  (from, to) = (stroke.start, stroke.later.last() else stroke.start)
+  match stroke.pen.tool {
+    :brush | :fill | :line | :box | :oval => dab.ink == stroke.pen.ink
+    :eraser => dab.ink == clear
+    :move => dab.ink == grid.at(dab.point.moved(from.x - to.x, from.y - to.y))
+    :picker | :release => false
+  }
+}
+
+spec fn is_aimed_at(change: Change, point: Point) -> Bool {
+  match change {
+    :paint(_, dabs) => dabs.any(dab => dab.point == point)
+    :release(_, points) => points.has(point)
+    else => false
+  }
+}
+
 // What the stroke does to the version that it's drawn on. The picker changes nothing.
 pub fn Stroke.change(self, grid: Grid) -> Change {
+  // A stroke keeps to its own size, and only the Release tool releases.
+  claim match result {
+    :paint(side, _) => side == grid.side and @pen.tool != :release
+    :release(side, _) => side == grid.side and @pen.tool == :release
+    else => false
+  }
+
+  claim if result is :paint(_, dabs) {
+    every dab in dabs { is_meant(dab, self, grid) }
+  }
+
+  // It's aimed at each pixel of the board that the tool touched, and at no other.
+  claim every point: Point {
+    is_aimed_at(result, point) == (point.is_within(grid.side) and @touched(grid).has(point))
+  }
+
   touched = Set.of(@touched(grid))
   points = grid.points().filter(point => touched.has(point))
   match @pen.tool {
