@@ -53,8 +53,10 @@ pub fn cancel() { @current = none }
 
 pub fn hide_cursor() { @cursor = none }
 
+// Another tab can replace the icon, so that the original's size is now a smaller one's. A stroke
+// that was meant for the original mustn't then paint over the retouches.
 task start_afresh_on_each_size {
-  restart on workshop.side
+  restart on workshop.side, workshop.is_on_large
 
   cancel()
   hide_cursor()
