@@ -69,3 +69,23 @@ test "drawing goes on when the browser's storage is full" {
   drag(tab, [(2, 2)])
   expect painted(tab, black) == "1,1 2,2"
 }
+
+// A tab that the browser has frozen, or has kept for the Back button, can miss another's saves.
+test "a tab that hasn't heard of another's retouch doesn't erase it" {
+  set_time_limit(120s)
+  tab = open_blank()
+  elsewhere = open_tab("/", browser: "elsewhere")
+  elsewhere.store(:local, "icon", tab.stored(:local, "icon"))
+  choose_size(elsewhere, 16)
+  drag(elsewhere, [(5, 6)])
+
+  drag(tab, [(0, 0)])
+  tab.click("Undo")
+  tab.store(:local, "icon", elsewhere.stored(:local, "icon"), is_heard: false)
+  step = each("draw", "Undo", "Redo")
+  if step == "draw" { drag(tab, [(2, 2)]) } else { tab.click(step) }
+
+  tab.reload()
+  choose_size(tab, 16)
+  expect painted(tab, black) == if step == "draw" { "1,1 5,6" } else { "5,6" }
+}

@@ -22,21 +22,29 @@ pub live is_on_large = @side == @icon.large.side
 
 pub fn choose_side(side: Side) { @chosen_side = side }
 
-pub fn apply(change: Change) { save_as_step(@icon.after(change)) }
+// Each step starts from what's saved now. This tab may not have heard of another's work yet, and
+// would save over it.
+pub fn apply(change: Change) {
+  @saved.read_again()
+  save_as_step(@icon.after(change))
+}
 
 pub fn release_all() { apply(:release(@side, @icon.retouched(@side))) }
 
 pub fn open(other: Icon) {
+  @saved.read_again()
   save_as_step(other)
   @chosen_side = none
 }
 
 pub fn undo_step() {
+  @saved.read_again()
   var draft = copy @icon
   if @history.undo(edit draft) { @saved.set(draft) }
 }
 
 pub fn redo_step() {
+  @saved.read_again()
   var draft = copy @icon
   if @history.redo(edit draft) { @saved.set(draft) }
 }
