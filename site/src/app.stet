@@ -1,17 +1,66 @@
 import widgets/dialog
 import widgets/toasts
 import widgets/tooltips
+import ./rules/flaws
+import ./rules/icon { Icon }
+import ./rules/palette { Palette }
+import ./rules/stroke { Stroke }
+import ./state/filing
+import ./state/gesture
+import ./state/mixing
 import ./state/overlay
+import ./state/review
+import ./state/workshop
+import ./views/board { Board }
 import ./views/commands
 import ./views/compare_dialog { CompareDialog }
 import ./views/export_dialog { ExportDialog }
 import ./views/flaw_list { FlawList }
 import ./views/help_dialog { HelpDialog }
 import ./views/previews { Previews }
+import ./views/retouch_bar { RetouchBar }
 import ./views/stage { Stage }
 import ./views/swatches { Swatches }
 import ./views/toolbox { Toolbox }
 import ./views/top_bar { TopBar }
+
+// The saved icon only changes by a step, or by undoing or redoing one.
+claim never uses Storage.set except [workshop.save_as_step, workshop.undo_step, workshop.redo_step]
+claim never uses workshop.save_as_step except [workshop.apply, workshop.open]
+
+// A step is one change, or else another icon, which replaces nobody's work without a yes.
+claim before workshop.save_as_step(next) {
+  (any Icon.after(_, _) returned changed { identical(changed, next) })
+    or filing.is_untouched returned true
+    or dialog.confirm returned true
+}
+
+// No handler makes up a change to pixels or colors. It passes on the one that a rule worked out.
+claim before workshop.apply(change) {
+  match change {
+    :paint(_, _) => Stroke.change returned change or flaws.mending returned change
+    :release(side, points) =>
+      Stroke.change returned change or Icon.retouched(side: side) returned points
+    :set_color(ink, _) =>
+      Palette.free_ink returned some(ink) or mixing.end_trial returned some(change)
+    :remove_color(_) | :rename(_) => true
+  }
+}
+
+claim never uses workshop.apply except [
+  gesture.finish,
+  review.mend,
+  workshop.release_all,
+  workshop.rename,
+  mixing.add_color,
+  mixing.keep_trial,
+  mixing.remove_color,
+]
+
+// Each way to paint or release belongs to one part of the page.
+claim never uses gesture.finish except [Board]
+claim never uses review.mend except [FlawList]
+claim never uses workshop.release_all except [RetouchBar]
 
 view Page() {
   <div class="workshop" on.keydown={commands.press(event)}>

@@ -1,7 +1,7 @@
 // Finds the places where a drawing looks jagged.
 import ./corners
-import ./grid { Grid, Ink, Point, clear }
-import ./icon { Dab }
+import ./grid { Grid, Ink, Point, Side, clear }
+import ./icon { Change, Dab }
 import ./stairs
 
 pub table Kind | title: Str        | advice: Str {
@@ -14,9 +14,18 @@ pub table Kind | title: Str        | advice: Str {
 // designer knows where its line should go.
 pub data Flaw { kind: Kind, points: List<Point>, mend: Ink? = none, detail: Text = "" }
 
-pub fn Flaw.dabs(self) -> List<Dab> {
+fn Flaw.dabs(self) -> List<Dab> {
   ink = @mend else return []
   @points.map(point => Dab { point, ink })
+}
+
+// The change that fixes these flaws. It paints only their own pixels, each with its mend.
+pub fn mending(chosen: [Flaw], side: Side) -> Change {
+  claim result is :paint(painted, dabs) and painted == side and every dab: Dab {
+    dabs.has(dab) == chosen.any(flaw => flaw.points.has(dab.point) and flaw.mend == dab.ink)
+  }
+
+  :paint(side, chosen.flat_map(flaw => flaw.dabs()))
 }
 
 pub fn find(grid: Grid) -> List<Flaw> {

@@ -209,6 +209,12 @@ pub fn Icon.apply(edit self, change: Change) {
 }
 
 pub fn Icon.after(self, change: read Change?) -> Icon {
+  // The page makes every change through here, so this has to keep to it as `apply` does.
+  claim every spot: Spot {
+    result.retouches.get(spot) == @retouches.get(spot)
+      or (change is some(made) and aims_at(made, spot, @large.side))
+  }
+
   var changed = copy self
   if change is some(made) { changed.apply(made) }
   changed
@@ -235,6 +241,16 @@ pub proof fn painted_pixel_shows(icon: Icon, side: Side, dabs: List<Dab>, dab: D
   }
 
   prove top_coat(dabs, Spot { side, point: dab.point }, icon.palette) == dab.ink
+}
+
+// And a retouch goes on showing after any change that isn't aimed at it.
+pub proof fn retouch_still_shows(icon: Icon, change: Change?, spot: Spot, ink: Ink) {
+  require icon.retouches.get(spot) == ink
+  require spot.side != icon.large.side and spot.point.is_within(spot.side)
+
+  claim if icon.after(change).version(spot.side) returns shown {
+    shown.at(spot.point) == ink or (change is some(made) and aims_at(made, spot, icon.large.side))
+  }
 }
 
 fn Icon.paint_large(edit self, dabs: [Dab]) {

@@ -19,11 +19,13 @@ pub live is_drawing = @current is not none
 
 live canvas = workshop.icon.version(workshop.side)
 
-// What the stroke would do if it ended now.
-pub live change: Change? = match @current {
-  some(gesture) if gesture.side == workshop.side => gesture.stroke.change(@canvas)
+live drawn: Stroke? = match @current {
+  some(gesture) if gesture.side == workshop.side => gesture.stroke
   else => none
 }
+
+// What the stroke would do if it ended now.
+pub live change: Change? = @drawn?.change(@canvas)
 
 pub fn begin(source: Source, point: Point, pen: Pen) {
   if @current is some(other) and other.source != source { return }
@@ -41,7 +43,7 @@ pub fn move_to(source: Source, point: Point) {
 
 pub fn finish(source: Source) {
   if @current?.source != source { return }
-  if @change is some(made) { workshop.apply(made) }
+  if @drawn is some(drawn) { workshop.apply(drawn.change(@canvas)) }
   @current = none
 }
 

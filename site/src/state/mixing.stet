@@ -7,9 +7,11 @@ import ./workshop
 
 const first_shade = Rgb { red: 155, green: 107, blue: 240 }
 
+pub type Recoloring = Change where it is :set_color(_, _)
+
 // The color that's being tried in the picker. It shows at once, and is one step to undo when
 // chosen.
-pub var trial: Change? = none
+pub var trial: Recoloring? = none
 
 pub fn try_color(ink: Ink, hex: Str) {
   color = Rgb.parse(hex) else return
@@ -17,14 +19,18 @@ pub fn try_color(ink: Ink, hex: Str) {
 }
 
 pub fn keep_trial() {
-  if @trial.take() is some(change) { workshop.apply(change) }
+  if end_trial() is some(change) { workshop.apply(change) }
 }
+
+fn end_trial() -> Recoloring? { @trial.take() }
 
 pub fn add_color() {
   ink = workshop.icon.palette.free_ink() else return
   workshop.apply(:set_color(ink, first_shade))
   hand.choose_ink(ink)
 }
+
+pub fn remove_color(ink: Ink) { workshop.apply(:remove_color(ink)) }
 
 // The picker can go without a last event, as when another tab removes its color.
 task drop_orphaned_trial {

@@ -20,6 +20,6 @@ pub fn spotlight(take flaw: Flaw?) { @spotlit = flaw }
 
 // On a smaller size, a mend is a retouch like any other.
 pub fn mend(chosen: [Flaw]) {
-  workshop.apply(:paint(workshop.side, chosen.flat_map(flaw => flaw.dabs())))
+  workshop.apply(flaws.mending(chosen, workshop.side))
   @spotlit = none
 }

@@ -31,6 +31,8 @@ pub fn apply(change: Change) {
 
 pub fn release_all() { apply(:release(@side, @icon.retouched(@side))) }
 
+pub fn rename(name: Str) { apply(:rename(name)) }
+
 pub fn open(other: Icon) {
   @saved.read_again()
   save_as_step(other)

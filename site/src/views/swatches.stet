@@ -61,7 +61,7 @@ view Mixer(ink: Ink, color: Rgb) {
       aria-label="Remove this color"
       data-tip="Remove this color"
       disabled={is_used or workshop.icon.palette.colors.size == 1}
-      on.click={workshop.apply(:remove_color(ink))}
+      on.click={mixing.remove_color(ink)}
     >
       <Icon name={icons.trash}/>
     </button>

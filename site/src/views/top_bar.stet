@@ -35,7 +35,7 @@ pub view TopBar() {
       placeholder="Name"
       maxlength="60"
       value={workshop.icon.name}
-      on.change={workshop.apply(:rename(value))}
+      on.change={workshop.rename(value)}
     />
     <div class="actions">
       <button
