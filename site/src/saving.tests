@@ -89,3 +89,15 @@ test "a tab that hasn't heard of another's retouch doesn't erase it" {
   choose_size(tab, 16)
   expect painted(tab, black) == if step == "draw" { "1,1 5,6" } else { "5,6" }
 }
+
+test "paint that's meant for an original isn't put on a larger icon that has replaced it unheard" {
+  tab = open_tab("/")
+  tab.type("Name", "Larger")
+  tab.press("enter")
+  larger = tab.stored(:local, "icon")
+  for label in ["New", "Blank, 32 × 32", "Replace", "Fill"] { tab.click(label) }
+
+  tab.store(:local, "icon", larger, is_heard: false)
+  tab.press_in(driving.board, "space")
+  expect tab.stored(:local, "icon") == larger and tab.value("Name") == "Larger"
+}

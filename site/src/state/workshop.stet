@@ -25,8 +25,11 @@ pub fn choose_side(side: Side) { @chosen_side = side }
 // Each step starts from what's saved now. This tab may not have heard of another's work yet, and
 // would save over it.
 pub fn apply(change: Change) {
+  large_side = @icon.large.side
   @saved.read_again()
-  save_as_step(@icon.after(change))
+
+  // If that work has other sizes, paint that was meant for the original could cover its retouches.
+  if @icon.large.side == large_side { save_as_step(@icon.after(change)) }
 }
 
 pub fn release_all() { apply(:release(@side, @icon.retouched(@side))) }
