@@ -1,10 +1,22 @@
+import ./icon { Icon, large_sides }
 import ./shapes
-import ./sketches { Patch, patchwork, rows_of, sketch }
+import ./sketches { Patch, patchwork, rows_of, scribbles, sketch, speckles }
 
 const starter = Palette.starter()
 
 fn shrunk(large: Side, small: Side, rows: Str) -> Text {
   rows_of(derive(sketch(large, rows), small, starter))
+}
+
+// Which of the sizes that the page offers an original is drawn at.
+type Original = Int where 0 <= it < 3
+
+expect large_sides == [32, 48, 64]
+
+fn smaller_sides(large: Grid) -> List<Side> { Icon.blank("", large.side).sides()[1..] }
+
+fn every_size(large: Grid) -> List<Grid> {
+  smaller_sides(large).map(side => derive(large, side, starter))
 }
 
 test "an outline one pixel wide beats the interior that has most of each cell" {
@@ -25,6 +37,7 @@ test "a tie goes to the darker color, and to any color before none" {
 
 test "the silhouette beats a bolder line just inside it" {
   expect shrunk(6, 3, "312222 ".repeat(6)) == "322 322 322"
+  expect shrunk(12, 3, "333122222222 ".repeat(12)) == "322 322 322"
 }
 
 test "a diagonal comes out with no doubled corners" {
@@ -33,56 +46,108 @@ test "a diagonal comes out with no doubled corners" {
 }
 
 test "a straight line is never lost or doubled, wherever it lies" {
-  (row, side, ground) = (each(3..29), each(24, 16, 12), each(clear, 2))
-  var large = Grid.blank(32)
-  for point in large.points() {
-    large.set(point, if point.y == row { 3 } else { ground })
-  }
+  (large_side, ground, is_upright) = (each(large_sides), each(clear, 2), each(false, true))
 
-  small = derive(large, side, starter)
-  line = small.points().filter(point => small.at(point) == 3)
-  expect line.size == side and line.all(point => point.y == line[0].y)
-  expect (line[0].y - row * side / 32).abs() <= 1
+  // Any nearer the edge, the ground outside the line would be a thin line on the silhouette.
+  margin = if large_side == 64 { 4 } else { 3 }
+  for place in margin..large_side - margin {
+    var large = Grid.blank(large_side)
+    for point in large.points() {
+      large.set(point, if across(point, is_upright) == place { 3 } else { ground })
+    }
+
+    for small in every_size(large) {
+      line = small.points().filter(it => small.at(it) == 3).map(it => across(it, is_upright))
+      expect line.size == small.side and line.all(it => it == line[0])
+      expect (line[0] - place * small.side / large_side).abs() <= 1
+    }
+  }
+}
+
+fn across(point: Point, is_upright: Bool) -> Int {
+  if is_upright { point.x } else { point.y }
 }
 
 test "a line down the very middle isn't pushed to one side" {
   expect shrunk(12, 4, ".....11..... ".repeat(12)) == ".11. .11. .11. .11."
 }
 
-test "a mirrored icon stays mirrored" (patches: List<Patch>) {
-  var large = patchwork(32, patches)
-  for point in large.points() {
-    if point.x < 16 { large.set(Point(31 - point.x, point.y), large.at(point)) }
-  }
+type Axis = left_right | top_bottom
 
-  for side in [24, 16, 12] {
-    small = derive(large, side, starter)
-    expect small.points().all(it => small.at(it) == small.at(Point(side - 1 - it.x, it.y)))
+fn reflected(point: Point, axis: Axis, side: Side) -> Point {
+  match axis {
+    :left_right => Point(side - 1 - point.x, point.y)
+    :top_bottom => Point(point.x, side - 1 - point.y)
   }
 }
 
-test "an icon that was only enlarged comes back as it was" (patches: List<Patch>) {
-  small = patchwork(16, patches)
-  var large = Grid.blank(32)
-  for point in large.points() { large.set(point, small.at(Point(point.x / 2, point.y / 2))) }
+const mirrors: List<List<Axis>> = [[:left_right], [:top_bottom], [:left_right, :top_bottom]]
 
-  expect derive(large, 16, starter) == small
+fn expect_symmetry_kept(drawing: Grid) {
+  for axes in mirrors {
+    var large = copy drawing
+    for axis in axes {
+      for point in large.points() {
+        large.set(reflected(point, axis, large.side), large.at(point))
+      }
+    }
+
+    for small in every_size(large) {
+      for axis in axes {
+        expect small.points().all(it => small.at(it) == small.at(reflected(it, axis, small.side)))
+      }
+    }
+  }
 }
 
-type Margin = Int where 0 <= it <= 9
+test "a mirrored icon stays mirrored" (original: Original, patches: List<Patch>) {
+  expect_symmetry_kept(patchwork(large_sides[original], patches))
+}
 
-test "an outlined oval never leaks its filling" (near: (Margin, Margin), far: (Margin, Margin)) {
-  var large = Grid.blank(32)
-  for point in shapes.oval(Point(near.0, near.1), Point(31 - far.0, 31 - far.1)) {
-    large.set(point, 1)
+test "so does one that's full of thin lines and corners" (original: Original, seed: u32) {
+  expect_symmetry_kept(scribbles(large_sides[original], seed))
+  expect_symmetry_kept(speckles(large_sides[original], seed))
+}
+
+test "an icon that was only enlarged comes back as it was" (
+  original: Original,
+  patches: List<Patch>,
+) {
+  var large = Grid.blank(large_sides[original])
+  for side in smaller_sides(large).filter(it => large.side % it == 0) {
+    (small, factor) = (patchwork(side, patches), large.side / side)
+    for point in large.points() {
+      large.set(point, small.at(Point(point.x / factor, point.y / factor)))
+    }
+
+    expect derive(large, side, starter) == small
   }
+}
 
-  for point in shapes.region(large, Point(16, 16)) { large.set(point, 5) }
+fn expect_no_leak(side: Side, outline: [Point]) {
+  var large = Grid.blank(side)
+  for point in outline { large.set(point, 1) }
 
-  for side in [24, 16, 12] {
-    small = derive(large, side, starter)
+  for point in shapes.region(large, Point(side / 2, side / 2)) { large.set(point, 5) }
+
+  for small in every_size(large) {
     filling = small.points().filter(point => small.at(point) == 5)
     expect not filling.is_empty()
-    expect filling.all(point => point.beside().all(other => small.at(other) != clear))
+    expect (
+      small.side,
+      filling.filter(point => point.beside().any(other => small.at(other) == clear)),
+    ) == (small.side, [])
   }
+}
+
+type Margin = Int where 0 <= it < 20
+
+test "an outlined oval or box never leaks its filling" (original: Original, margins: [Margin; 4]) {
+  side = large_sides[original]
+
+  // The shape spans at least three eighths of the icon, so that every size has room for a filling.
+  [left, top, right, bottom] = margins.map(it => it % (side * 5 / 16)) else panic("four margins")
+  (from, to) = (Point(left, top), Point(side - 1 - right, side - 1 - bottom))
+  expect_no_leak(side, shapes.oval(from, to))
+  expect_no_leak(side, shapes.box(from, to))
 }

@@ -1,6 +1,7 @@
 // Grids for the other tests to work on.
 import random
 import ./grid { Grid, Ink, Point, Side, clear }
+import ./shapes
 
 pub type Place = Int where 0 <= it < 32
 pub type Extent = Int where 1 <= it <= 12
@@ -26,6 +27,23 @@ pub fn speckles(side: Side, seed: u32) -> Grid {
   var grid = Grid.blank(side), dice = random.new(seed)
   inks = 2 + dice.below(3)
   for point in grid.points() { grid.set(point, u8(dice.below(inks))) }
+
+  grid
+}
+
+// A few wobbly lines that may cross, on a ground that may be colored.
+pub fn scribbles(side: Side, seed: u32) -> Grid {
+  var grid = Grid.blank(side), dice = random.new(seed)
+  ground = if dice.chance(0.5) { clear } else { 4 }
+  for point in grid.points() { grid.set(point, ground) }
+
+  for _ in 0..=dice.below(side / 4) {
+    var stops: List<Point> = [Point(dice.below(side), dice.below(side))]
+    for index in 0..6 { stops.push(stops[index].moved(dice.below(13) - 6, dice.below(13) - 6)) }
+
+    ink = u8(1 + dice.below(3))
+    for point in shapes.trail(stops) { grid.set(point, ink) }
+  }
 
   grid
 }
