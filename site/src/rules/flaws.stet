@@ -46,14 +46,21 @@ fn stray_pixels(grid: Grid) -> List<Flaw> {
 // Each corner is mended on a copy as it's found, so that mending them all can't break a line.
 fn doubled_corners(grid: Grid) -> List<Flaw> {
   var mended = copy grid, found = List<Flaw>()
-  suspects = grid.points().filter(point => corners.ink_behind(grid, point) is not none)
-  for point in suspects.sorted_by(point => corners.outermost_first(point, grid.side)) {
-    ink = corners.ink_behind(mended, point) else continue
-    mended.set(point, ink)
-    found.push(Flaw { kind: :corner, points: [point], mend: ink })
-  }
+  var suspects = grid.points().filter(point => corners.ink_behind(grid, point) is not none)
+  suspects.sort_by(point => corners.outermost_first(point, grid.side))
 
-  found
+  // One mend can cure a corner and a later one bring it back, so the rest get another look.
+  loop {
+    found_before = found.size
+    for point in suspects {
+      ink = corners.ink_behind(mended, point) else continue
+      mended.set(point, ink)
+      found.push(Flaw { kind: :corner, points: [point], mend: ink })
+    }
+
+    if found.size == found_before { return found }
+    suspects.retain(point => mended.at(point) == grid.at(point))
+  }
 }
 
 fn uneven_steps(grid: Grid) -> List<Flaw> {

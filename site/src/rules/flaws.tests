@@ -1,4 +1,5 @@
-import ./sketches { sketch }
+import ./shapes
+import ./sketches { scribbles, sketch, speckles }
 
 fn found_in(rows: Str) -> List<Flaw> { find(sketch(12, rows)) }
 
@@ -32,6 +33,12 @@ test "a doubled corner on a colored ground is mended with that color" {
   expect found == [Flaw { kind: :corner, points: [Point(3, 2)], mend: 2 }]
 }
 
+test "a doubled corner is marked if one mend would cure it and a later one bring it back" {
+  tangle = "1114433134242444 4441113413224244 4334434144342244 4313331433324424 4344144434424442"
+  drawn = sketch(16, ". . . {tangle}")
+  expect of_kind(:corner, drawn).any(flaw => flaw.points == [Point(10, 6)])
+}
+
 test "a short step between long ones is marked, whichever way the line runs" {
   (rows, point) = each(
     ("111... ...1.. ....11", Point(3, 1)),
@@ -63,3 +70,153 @@ test "neither a long straight edge nor a branch makes an uneven step" {
 }
 
 test "the stem of a fork isn't an uneven step" { expect found_in("1...1. .111.. ....1.") == [] }
+
+// The rest of this file checks the marks on drawn inputs, against README.md's definitions.
+
+fn drawings(seed: u32) -> List<Grid> { [speckles(8, seed), scribbles(16, seed)] }
+
+fn of_kind(kind: Kind, drawn: Grid) -> List<Flaw> { find(drawn).filter(flaw => flaw.kind == kind) }
+
+fn fixed(drawn: Grid, chosen: [Flaw]) -> Grid {
+  var after = copy drawn
+  :paint(_, dabs) = mending(chosen, drawn.side) else panic("a fix paints")
+  for dab in dabs { after.set(dab.point, dab.ink) }
+
+  after
+}
+
+fn touch(a: Point, b: Point) -> Bool { max((a.x - b.x).abs(), (a.y - b.y).abs()) == 1 }
+
+test "the stray pixels are those with no neighbor of their color" (seed: u32) {
+  for drawn in drawings(seed) {
+    opaque = drawn.points().filter(point => drawn.at(point) != clear)
+    lone = opaque.filter(
+      point => not opaque.any(it => touch(it, point) and drawn.at(it) == drawn.at(point))
+    )
+    strays = of_kind(:stray, drawn)
+    expect strays.flat_map(flaw => flaw.points) == lone
+    for flaw in strays {
+      inks = flaw.points[0].around().map(point => drawn.at(point))
+      expect inks.all(ink => inks.count(it => it == ink) <= inks.count(it => it == flaw.mend))
+    }
+  }
+}
+
+// Whether the pixel is the elbow of this L, turned any way, with an arm that ends after one pixel.
+//
+//     . . ?
+//     . # #
+//     ? # .
+fn is_doubled(point: Point, drawn: Grid) -> Bool {
+  own = drawn.at(point)
+  own != clear and [(1, 1), (1, -1), (-1, 1), (-1, -1)].any(((right, down)) => {
+    pattern = [(1, 0), (0, 1), (-1, -1), (0, -1), (-1, 0), (1, 1), (2, 0), (0, 2)].map(((x, y)) => {
+      if drawn.at(point.moved(x * right, y * down)) == own { "#" } else { "." }
+    })
+
+    pattern.join("") is "##......" | "##....#." | "##.....#"
+  })
+}
+
+test "only doubled corners are marked, and fixing those cures the ones that aren't" (seed: u32) {
+  for drawn in drawings(seed) {
+    marked = of_kind(:corner, drawn)
+    expect marked.all(flaw => flaw.points.size == 1 and is_doubled(flaw.points[0], drawn))
+    after = fixed(drawn, marked)
+    expect drawn.points().filter(
+      it => is_doubled(it, drawn) and after.at(it) == drawn.at(it) and is_doubled(it, after)
+    ) == []
+  }
+}
+
+// The pixels of one color that can be reached from this one, even diagonally.
+fn line_through(start: Point, drawn: Grid) -> Set<Point> {
+  var line = Set.of([start]), waiting: List<Point> = [start]
+  while waiting.pop() is some(point) {
+    for next in point.around() {
+      if drawn.at(next) != drawn.at(start) or line.has(next) { continue }
+      line.add(next)
+      waiting.push(next)
+    }
+  }
+
+  line
+}
+
+fn expect_still_joined(drawn: Grid, chosen: [Flaw]) {
+  after = fixed(drawn, chosen)
+  for corner in chosen.flat_map(flaw => flaw.points) {
+    expect after.at(corner) != drawn.at(corner)
+    was = line_through(corner, drawn)
+    rest = drawn.points().filter(point => was.has(point) and after.at(point) == drawn.at(point))
+    now = line_through(rest[0], after)
+    expect rest.all(point => now.has(point))
+  }
+}
+
+test "fixing every doubled corner, or any one, leaves each line joined" (seed: u32) {
+  for drawn in drawings(seed) {
+    marked = of_kind(:corner, drawn)
+    expect_still_joined(drawn, marked)
+    for flaw in marked { expect_still_joined(drawn, [flaw]) }
+  }
+}
+
+// Some are too long to count as steps.
+type Length = Int where 1 <= it <= 8
+type Lengths = List<Length> where it.size <= 6
+
+const stair_side = 48
+
+data Turn { is_upright: Bool, is_backward: Bool, is_upside_down: Bool }
+
+fn Turn.place(self, along: Int, level: Int) -> Point {
+  x = if @is_backward { stair_side - 1 - along } else { along }
+  y = if @is_upside_down { stair_side - 1 - level } else { level }
+  if @is_upright { Point(y, x) } else { Point(x, y) }
+}
+
+test "a step is marked if it's shorter or longer than both its neighbors, up to six pixels" (
+  lengths: Lengths,
+  turn: Turn,
+  is_solid: Bool,
+) {
+  var drawn = Grid.blank(stair_side), expected = Map<Point, Text>()
+  for level, length in lengths {
+    start = lengths[..level].sum(it => Int(it))
+    for along in (if is_solid { 0 } else { start })..start + length {
+      drawn.set(turn.place(along, level), 1)
+    }
+
+    (some(before), some(after)) = (lengths.get(level - 1), lengths.get(level + 1)) else continue
+    is_odd = (length < before and length < after) or (length > before and length > after)
+    if not is_odd or length > 6 { continue }
+    (first, last) = if turn.is_backward { (after, before) } else { (before, after) }
+    for along in start..start + length {
+      expected[turn.place(along, level)] = "steps of {first}, {length}, {last}"
+    }
+  }
+
+  var marked = Map<Point, Text>()
+  for flaw in of_kind(:step, drawn) {
+    for point in flaw.points { expect marked.put(point, flaw.detail) is none }
+  }
+
+  expect marked == expected
+}
+
+test "in any drawing, a marked step is a short, straight run along an edge of one color" (
+  seed: u32,
+) {
+  for drawn in drawings(seed) {
+    for flaw in of_kind(:step, drawn) {
+      (first, last) = (flaw.points[0], flaw.points[flaw.points.size - 1])
+      ink = drawn.at(first)
+      expect flaw.points == shapes.line(first, last) and (first.x == last.x or first.y == last.y)
+      expect flaw.points.size <= 6 and ink != clear and flaw.points.all(it => drawn.at(it) == ink)
+      expect Point(0, 0)
+        .beside()
+        .any(out => flaw.points.all(it => drawn.at(it.moved(out.x, out.y)) != ink))
+    }
+  }
+}
