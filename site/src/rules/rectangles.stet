@@ -64,6 +64,8 @@ fn cut(grid: Grid, grain: Grain) -> List<Rect> {
   var left = copy grid, rects = List<Rect>()
   for y in 0..grid.side {
     invariant is_shared_out(grid, rects, left)
+
+    // Nothing is left in the rows above, so nothing at all is left at the end.
     invariant every point: Point {
       if point.y < y { left.at(point) == clear }
     }
