@@ -16,6 +16,8 @@ expect large_sides == [32, 48, 64]
 fn smaller_sides(large: Grid) -> List<Side> { Icon.blank("", large.side).sides()[1..] }
 
 fn every_size(large: Grid) -> List<Grid> {
+  require large.points().all(point => starter.offers(large.at(point)))
+
   smaller_sides(large).map(side => derive(large, side, starter))
 }
 

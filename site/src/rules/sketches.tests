@@ -39,7 +39,9 @@ pub fn scribbles(side: Side, seed: u32) -> Grid {
 
   for _ in 0..=dice.below(side / 4) {
     var stops: List<Point> = [Point(dice.below(side), dice.below(side))]
-    for index in 0..6 { stops.push(stops[index].moved(dice.below(13) - 6, dice.below(13) - 6)) }
+    for index in 0..6 {
+      stops.push(stops[index].moved(dice.below(13) - 6, dice.below(13) - 6))
+    }
 
     ink = u8(1 + dice.below(3))
     for point in shapes.trail(stops) { grid.set(point, ink) }
