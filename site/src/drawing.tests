@@ -80,6 +80,17 @@ test "an interrupted touch leaves nothing behind" {
   expect painted(tab, black) == ""
 }
 
+test "leaving the window drops a stroke" {
+  tab = open_blank()
+  point_at(tab, 1, 1)
+  tab.pointer_down()
+  expect painted(tab, black) == "1,1"
+  tab.hide()
+  tab.show()
+  tab.pointer_up()
+  expect painted(tab, black) == ""
+}
+
 test "a second finger neither steers nor ends the first one's stroke" {
   tab = open_blank()
   tab.finger_down(board, 1.5, 1.5)

@@ -25,3 +25,12 @@ test "Undo goes back 300 steps and forgets the older ones, and Redo comes all th
   expect exhaust(tab, "Undo") == 300 and tab.value("Name") == "2"
   expect exhaust(tab, "Redo") == 300 and tab.value("Name") == "302"
 }
+
+test "a reload clears what could be undone and redone" {
+  tab = open_blank()
+  for label in ["New", "Example: Potion", "New", "Example: Mushroom", "Undo"] { tab.click(label) }
+
+  expect tab.is_enabled("Undo") and tab.is_enabled("Redo")
+  tab.reload()
+  expect tab.value("Name") == "Potion" and tab.is_disabled("Undo") and tab.is_disabled("Redo")
+}
