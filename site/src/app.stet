@@ -28,19 +28,22 @@ import ./views/top_bar { TopBar }
 claim never uses Storage.set except [workshop.save_as_step, workshop.undo_step, workshop.redo_step]
 claim never uses workshop.save_as_step except [workshop.apply, workshop.open]
 
+spec fn may_replace_icon() -> Bool {
+  filing.is_untouched returned true or dialog.confirm returned true
+}
+
 // A step is one change, or else another icon, which replaces nobody's work without a yes.
+claim before workshop.open(_) { may_replace_icon() }
+
 claim before workshop.save_as_step(next) {
-  (any Icon.after(_, _) returned changed { identical(changed, next) })
-    or filing.is_untouched returned true
-    or dialog.confirm returned true
+  (any Icon.after(_, _) returned changed { identical(changed, next) }) or may_replace_icon()
 }
 
 // No handler makes up a change to pixels or colors. It passes on the one that a rule worked out.
 claim before workshop.apply(change) {
   match change {
     :paint(_, _) => Stroke.change returned change or flaws.mending returned change
-    :release(side, points) =>
-      Stroke.change returned change or Icon.retouched(side: side) returned points
+    :release(_, _) => Stroke.change returned change or Icon.full_release returned change
     :set_color(ink, _) =>
       Palette.free_ink returned some(ink) or mixing.end_trial returned some(change)
     :remove_color(_) | :rename(_) => true
@@ -57,10 +60,11 @@ claim never uses workshop.apply except [
   mixing.remove_color,
 ]
 
-// Each way to paint or release belongs to one part of the page.
+// Each way to paint, release or recolor belongs to one part of the page.
 claim never uses gesture.finish except [Board]
-claim never uses review.mend except [FlawList]
-claim never uses workshop.release_all except [RetouchBar]
+claim never uses flaws.mending except [FlawList]
+claim never uses Icon.full_release except [RetouchBar]
+claim never uses mixing.try_color except [Swatches]
 
 view Page() {
   <div class="workshop" on.keydown={commands.press(event)}>

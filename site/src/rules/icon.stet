@@ -89,6 +89,15 @@ pub fn Icon.retouched(self, side: Side) -> List<Point> {
   @retouches.keys().filter(spot => spot.side == side).map(spot => spot.point)
 }
 
+// The change that releases every retouch of one size.
+pub fn Icon.full_release(self, side: Side) -> Change {
+  claim result is :release(released, points) and released == side and every spot, _ in @retouches {
+    if spot.side == side { points.has(spot.point) }
+  }
+
+  :release(side, @retouched(side))
+}
+
 pub fn Icon.uses(self, ink: Ink) -> Bool {
   @large.has(ink) or @retouches.any((_, other) => other == ink)
 }

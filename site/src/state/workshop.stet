@@ -32,7 +32,7 @@ pub fn apply(change: Change) {
   if @icon.large.side == large_side { save_as_step(@icon.after(change)) }
 }
 
-pub fn release_all() { apply(:release(@side, @icon.retouched(@side))) }
+pub fn release_all() { apply(@icon.full_release(@side)) }
 
 pub fn rename(name: Str) { apply(:rename(name)) }
 
