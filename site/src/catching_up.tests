@@ -1,10 +1,14 @@
 // A tab that the browser has frozen, or has kept for the Back button, can miss another's saves.
 import json
-import test_tabs { BrowserTab, open_blank_tab }
+import random
+import test_tabs { BrowserTab, css, open_blank_tab }
 import ./driving { board, choose_size }
 import ./rules/grid { Point, Side }
 import ./rules/icon { Dab, Icon }
 import ./rules/palette { Rgb }
+import ./rules/samples { Sample }
+import ./rules/stroke { Tool }
+import ./views/tool_labels { label_of }
 
 with test_tabs
 
@@ -62,4 +66,71 @@ test "New asks before it replaces work that this tab hadn't heard of" {
   tab.click("New")
   tab.click("Example: Potion")
   expect saved_by(tab) == with_teal_dot(32) and tab.is_visible("Replace this icon?")
+}
+
+// The other tab has added a color, and has spattered every size of the rocket with it.
+fn spattered(seed: Int) -> Icon {
+  var made = Sample.rocket.icon().after(some(:set_color(13, teal))), dice = random.new(seed)
+  for side in made.sides() {
+    points = made.version(side).points().filter(_ => dice.chance(0.4))
+    made.apply(:paint(side, points.map(point => Dab { point, ink: 13 })))
+  }
+
+  made
+}
+
+type Step = draw(Tool) | click(label: Text) | recolor | rename | start_anew
+
+const buttons: List<Text> = ["Add a color", "Remove this color", "Fix 38, 5", "Fix 20, 16"]
+
+const steps: List<Step> = Tool.all.map(tool => Step.draw(tool))
+  + buttons.map(label => Step.click(label))
+  + [Step.recolor, Step.rename, Step.start_anew]
+
+fn take_step(tab: BrowserTab, step: Step) {
+  // The rocket doesn't use this brown, so it can be removed.
+  tab.click("#8a5a44")
+  match step {
+    :draw(tool) => {
+      if tool != :move { choose_size(tab, 16) }
+      tab.click(label_of(tool))
+      tab.focus(board)
+      tab.key_down("space")
+      for key in ["right", "right", "down"] { tab.press(key) }
+
+      tab.key_up("space")
+    }
+    :click(label) => if tab.count(css("[aria-label='{label}']")) > 0 { tab.click(label) }
+    :recolor => {
+      tab.type("Change this color", "#123456")
+      tab.click("Brush")
+    }
+    :rename => {
+      tab.type("Name", "Fox")
+      tab.press("enter")
+    }
+    :start_anew => for label in ["New", "Example: Potion"] { tab.click(label) }
+  }
+}
+
+test "a step saves the same icon, whether or not the tab had heard of the last save" {
+  set_time_limit(120s)
+  (step, newer) = (each(steps), spattered(each(1..=2)))
+  behind = open_behind(Sample.rocket.icon(), newer)
+  informed = open_blank_tab(browser: "elsewhere")
+  informed.store(:local, "icon", json.encode(newer))
+  informed.visit("/")
+  if step is :click(label) { expect behind.is_visible(label) }
+
+  take_step(behind, step)
+  take_step(informed, step)
+  expect saved_by(behind) == saved_by(informed)
+}
+
+test "but Release all leaves a retouch that this tab hadn't shown" {
+  shown = blank.after(some(:paint(16, [Dab { point: Point(1, 1), ink: 1 }])))
+  tab = open_behind(shown, shown.after(some(:paint(16, [Dab { point: Point(9, 9), ink: 1 }]))))
+  choose_size(tab, 16)
+  tab.click("Release all")
+  expect saved_by(tab).retouched(16) == [Point(9, 9)]
 }
