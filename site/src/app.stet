@@ -50,6 +50,11 @@ claim before workshop.apply(change) {
   }
 }
 
+// A step that depends on the icon is worked out after reading any other tab's work. For a stroke or
+// a new color that's only tested, since the page also calls their rules as it draws.
+claim before flaws.mending(_, _) { workshop.catch_up returned true }
+claim before filing.is_untouched(_) { workshop.catch_up called }
+
 claim never uses workshop.apply except [
   gesture.finish,
   review.mend,

@@ -14,6 +14,7 @@ const max_file_bytes = 1_000_000
 pub action start_from(other: Icon) {
   skip if running
 
+  _ = workshop.catch_up()
   if is_untouched(workshop.icon) { return workshop.open(other) }
   detail = "The browser keeps one icon. To keep this one too, cancel and save it as a file first."
   if await dialog.confirm("Replace this icon?", detail: detail, accept: "Replace") {

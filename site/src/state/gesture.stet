@@ -43,7 +43,7 @@ pub fn move_to(source: Source, point: Point) {
 
 pub fn finish(source: Source) {
   if @current?.source != source { return }
-  if @drawn is some(drawn) { workshop.apply(drawn.change(@canvas)) }
+  if workshop.catch_up() and @drawn is some(drawn) { workshop.apply(drawn.change(@canvas)) }
   @current = none
 }
 

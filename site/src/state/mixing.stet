@@ -25,6 +25,7 @@ pub fn keep_trial() {
 fn end_trial() -> Recoloring? { @trial.take() }
 
 pub fn add_color() {
+  if not workshop.catch_up() { return }
   ink = workshop.icon.palette.free_ink() else return
   workshop.apply(:set_color(ink, first_shade))
   hand.choose_ink(ink)

@@ -20,6 +20,11 @@ pub fn spotlight(take flaw: Flaw?) { @spotlit = flaw }
 
 // On a smaller size, a mend is a retouch like any other.
 pub fn mend(chosen: [Flaw]) {
-  workshop.apply(flaws.mending(chosen, workshop.side))
   @spotlit = none
+  places = Set.of(chosen.map(flaw => (flaw.kind, flaw.points)))
+  if not workshop.catch_up() { return }
+
+  // Another tab may have redrawn some of them.
+  remaining = @found.filter(flaw => places.has((flaw.kind, copy flaw.points)))
+  workshop.apply(flaws.mending(remaining, workshop.side))
 }

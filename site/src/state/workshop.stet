@@ -22,16 +22,20 @@ pub live is_on_large = @side == @icon.large.side
 
 pub fn choose_side(side: Side) { @chosen_side = side }
 
-// Each step starts from what's saved now. This tab may not have heard of another's work yet, and
-// would save over it.
-pub fn apply(change: Change) {
+// This tab may not have heard of another's work yet, so call this before working out a step from
+// the icon. It returns false if that work has other sizes, since paint that was meant for the
+// original could then cover its retouches.
+pub fn catch_up() -> Bool {
   large_side = @icon.large.side
   @saved.read_again()
-
-  // If that work has other sizes, paint that was meant for the original could cover its retouches.
-  if @icon.large.side == large_side { save_as_step(@icon.after(change)) }
+  @icon.large.side == large_side
 }
 
+pub fn apply(change: Change) {
+  if catch_up() { save_as_step(@icon.after(change)) }
+}
+
+// This doesn't catch up first, so it only releases the retouches that were shown.
 pub fn release_all() { apply(@icon.full_release(@side)) }
 
 pub fn rename(name: Str) { apply(:rename(name)) }
