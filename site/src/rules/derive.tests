@@ -47,6 +47,14 @@ test "a diagonal comes out with no doubled corners" {
   expect shrunk(8, 4, diagonal) == "1... .1.. ..1. ...1"
 }
 
+test "an outline that touches the edge of a filled icon leaves no hole there" {
+  var large = sketch(32, "{"2".repeat(32)} ".repeat(32))
+  left = each(10, 0)
+  for point in shapes.oval(Point(left, 0), Point(left + 2, 3)) { large.set(point, 1) }
+
+  expect every_size(large).all(small => small.has(1) and not small.has(clear))
+}
+
 test "a straight line is never lost or doubled, wherever it lies" {
   (large_side, ground, is_upright) = (each(large_sides), each(clear, 2), each(false, true))
 

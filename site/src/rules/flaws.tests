@@ -33,6 +33,11 @@ test "a doubled corner on a colored ground is mended with that color" {
   expect found == [Flaw { kind: :corner, points: [Point(3, 2)], mend: 2 }]
 }
 
+test "a flaw at the edge of a filled icon is mended with the ground, and not with a hole" {
+  rows = each("1222 2222 2222 2222", "2112 2211 2222 2222")
+  expect find(sketch(4, rows)).map(flaw => flaw.mend) == [some(2)]
+}
+
 test "a doubled corner is marked if one mend would cure it and a later one bring it back" {
   tangle = "1114433134242444 4441113413224244 4334434144342244 4313331433324424 4344144434424442"
   drawn = sketch(16, ". . . {tangle}")
