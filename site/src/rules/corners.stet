@@ -3,13 +3,11 @@
 //
 //     ##x..        ##...
 //     ..###        ..###
-import ./grid { Grid, Ink, Point, clear }
+import ./grid { Grid, Ink, Point, clear, is_drawn_in }
 
 // If this pixel is a doubled corner, gives the ink that should take its place.
 pub fn ink_behind(grid: Grid, point: Point) -> Ink? {
-  claim if result is some(ink) {
-    any other: Point { grid.at(other) == ink }
-  }
+  claim if result is some(ink) { is_drawn_in(grid, ink) }
 
   own = grid.at(point)
   if own == clear { return none }

@@ -1,6 +1,6 @@
 import ./icon { Icon, large_sides }
 import ./shapes
-import ./sketches { Patch, patchwork, rows_of, scribbles, sketch, speckles }
+import ./sketches { Patch, filled, patchwork, rows_of, scribbles, sketch, speckles }
 
 const starter = Palette.starter()
 
@@ -53,6 +53,19 @@ test "an outline that touches the edge of a filled icon leaves no hole there" {
   for point in shapes.oval(Point(left, 0), Point(left + 2, 3)) { large.set(point, 1) }
 
   expect every_size(large).all(small => small.has(1) and not small.has(clear))
+}
+
+test "a smaller size of a filled icon has only the original's inks" (
+  original: Original,
+  seed: u32,
+) {
+  side = large_sides[original]
+  for large in [filled(scribbles(side, seed)), filled(speckles(side, seed))] {
+    inks = Set.of(large.points().map(point => large.at(point)))
+    for small in every_size(large) {
+      expect small.points().filter(point => not inks.has(small.at(point))) == []
+    }
+  }
 }
 
 test "a straight line is never lost or doubled, wherever it lies" {

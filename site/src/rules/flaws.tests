@@ -1,5 +1,5 @@
 import ./shapes
-import ./sketches { scribbles, sketch, speckles }
+import ./sketches { filled, scribbles, sketch, speckles }
 
 fn found_in(rows: Str) -> List<Flaw> { find(sketch(12, rows)) }
 
@@ -105,6 +105,10 @@ test "the stray pixels are those with no neighbor of their color" (seed: u32) {
       expect inks.all(ink => inks.count(it => it == ink) <= inks.count(it => it == flaw.mend))
     }
   }
+}
+
+test "no fix makes a hole in a filled icon" (seed: u32) {
+  for drawn in drawings(seed).map(filled) { expect not fixed(drawn, find(drawn)).has(clear) }
 }
 
 // Whether the pixel is the elbow of this L, turned any way, with an arm that ends after one pixel.

@@ -45,6 +45,11 @@ pub fn Grid.at(self, point: Point) -> Ink {
   if point.is_within(@side) { @rows[point.y][point.x] } else { clear }
 }
 
+// Whether a pixel on the board has this ink. What's beyond the edges doesn't count.
+pub spec fn is_drawn_in(grid: Grid, ink: Ink) -> Bool {
+  any point: Point { point.is_within(grid.side) and grid.at(point) == ink }
+}
+
 // A stroke may run off the edge, so a point that's outside is ignored.
 pub fn Grid.set(edit self, point: Point, ink: Ink) {
   claim @side == old @side

@@ -50,6 +50,16 @@ pub fn scribbles(side: Side, seed: u32) -> Grid {
   grid
 }
 
+// The same drawing, on a ground that leaves nothing transparent.
+pub fn filled(drawing: Grid) -> Grid {
+  var grid = copy drawing
+  for point in drawing.points() {
+    if drawing.at(point) == clear { grid.set(point, 4) }
+  }
+
+  grid
+}
+
 // A drawing whose rows are separated by spaces.
 pub fn sketch(side: Side, rows: Str) -> Grid { Grid.drawn(side, rows.replace(" ", "\n")) }
 
