@@ -20,7 +20,14 @@ pub fn ink_behind(grid: Grid, point: Point) -> Ink? {
   tips = [point.moved(2 * right, 0), point.moved(0, 2 * down)]
   if tips.all(tip => grid.at(tip) == own) { return none }
 
-  if grid.at(point.moved(0, -down)) == outside { outside } else { grid.at(point.moved(-right, 0)) }
+  // There's no ground beyond the edges, so nothing is behind a corner of the board itself.
+  (in_column, in_row) = (point.moved(0, -down), point.moved(-right, 0))
+  match (in_column.is_within(grid.side), in_row.is_within(grid.side)) {
+    (true, true) if grid.at(in_column) == outside => outside
+    (_, true) => grid.at(in_row)
+    (true, false) => grid.at(in_column)
+    (false, false) => none
+  }
 }
 
 // If the line leaves the point on just one side along an axis, gives that side as 1 or -1.

@@ -36,7 +36,7 @@ fn stray_pixels(grid: Grid) -> List<Flaw> {
   grid.points().filter_map(point => {
     // One neighbor is enough to clear most pixels, and this runs at every move of a stroke.
     if grid.at(point) == clear or grid.at(point) == grid.at(point.moved(1, 0)) { return none }
-    neighbors = point.around().map(other => grid.at(other))
+    neighbors = point.around().filter(it => it.is_within(grid.side)).map(it => grid.at(it))
     if neighbors.has(grid.at(point)) { return none }
     commonest = try neighbors.max_by(ink => neighbors.count(other => other == ink))
     some(Flaw { kind: :stray, points: [point], mend: commonest })

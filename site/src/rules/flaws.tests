@@ -34,7 +34,7 @@ test "a doubled corner on a colored ground is mended with that color" {
 }
 
 test "a flaw at the edge of a filled icon is mended with the ground, and not with a hole" {
-  rows = each("1222 2222 2222 2222", "2112 2211 2222 2222")
+  rows = each("1222 2222 2222 2222", "1122 2122 2222 2222")
   expect find(sketch(4, rows)).map(flaw => flaw.mend) == [some(2)]
 }
 
@@ -101,7 +101,7 @@ test "the stray pixels are those with no neighbor of their color" (seed: u32) {
     strays = of_kind(:stray, drawn)
     expect strays.flat_map(flaw => flaw.points) == lone
     for flaw in strays {
-      inks = flaw.points[0].around().map(point => drawn.at(point))
+      inks = flaw.points[0].around().filter(it => it.is_within(drawn.side)).map(it => drawn.at(it))
       expect inks.all(ink => inks.count(it => it == ink) <= inks.count(it => it == flaw.mend))
     }
   }
@@ -117,6 +117,8 @@ test "no fix makes a hole in a filled icon" (seed: u32) {
 //     . # #
 //     ? # .
 fn is_doubled(point: Point, drawn: Grid) -> Bool {
+  // A corner of the board has no ground behind it.
+  if [point.x, point.y].all(it => it == 0 or it == drawn.side - 1) { return false }
   own = drawn.at(point)
   own != clear and [(1, 1), (1, -1), (-1, 1), (-1, -1)].any(((right, down)) => {
     pattern = [(1, 0), (0, 1), (-1, -1), (0, -1), (-1, 0), (1, 1), (2, 0), (0, 2)].map(((x, y)) => {
