@@ -24,6 +24,11 @@ test "a stray pixel is mended with the color around it" {
     == [Flaw { kind: :stray, points: [Point(2, 2)], mend: 2 }]
 }
 
+test "two mirrored stray pixels get the same mend, though two colors tie around them" {
+  strays = of_kind(:stray, sketch(6, "222 213 333 333 213 222"))
+  expect strays.size == 2 and strays[0].mend == strays[1].mend
+}
+
 test "only one of a pair of doubled corners is marked, so mending leaves the line joined" {
   expect found_in("111.. ..111") == [Flaw { kind: :corner, points: [Point(2, 0)], mend: clear }]
 }
