@@ -1,6 +1,8 @@
 import ./icon { Icon, large_sides }
 import ./shapes
-import ./sketches { Patch, filled, patchwork, rows_of, scribbles, sketch, speckles }
+import ./sketches {
+  Patch, filled, is_mirrored, mirrored, mirrors, patchwork, rows_of, scribbles, sketch, speckles,
+}
 
 const starter = Palette.starter()
 
@@ -95,31 +97,9 @@ test "a line down the very middle isn't pushed to one side" {
   expect shrunk(12, 4, ".....11..... ".repeat(12)) == ".11. .11. .11. .11."
 }
 
-type Axis = left_right | top_bottom
-
-fn reflected(point: Point, axis: Axis, side: Side) -> Point {
-  match axis {
-    :left_right => Point(side - 1 - point.x, point.y)
-    :top_bottom => Point(point.x, side - 1 - point.y)
-  }
-}
-
-const mirrors: List<List<Axis>> = [[:left_right], [:top_bottom], [:left_right, :top_bottom]]
-
 fn expect_symmetry_kept(drawing: Grid) {
   for axes in mirrors {
-    var large = copy drawing
-    for axis in axes {
-      for point in large.points() {
-        large.set(reflected(point, axis, large.side), large.at(point))
-      }
-    }
-
-    for small in every_size(large) {
-      for axis in axes {
-        expect small.points().all(it => small.at(it) == small.at(reflected(it, axis, small.side)))
-      }
-    }
+    for small in every_size(mirrored(drawing, axes)) { expect is_mirrored(small, axes) }
   }
 }
 

@@ -1,5 +1,5 @@
 import ./shapes
-import ./sketches { filled, scribbles, sketch, speckles }
+import ./sketches { filled, is_mirrored, mirrored, mirrors, scribbles, sketch, speckles }
 
 fn found_in(rows: Str) -> List<Flaw> { find(sketch(12, rows)) }
 
@@ -114,6 +114,16 @@ test "the stray pixels are those with no neighbor of their color" (seed: u32) {
 
 test "no fix makes a hole in a filled icon" (seed: u32) {
   for drawn in drawings(seed).map(filled) { expect not fixed(drawn, find(drawn)).has(clear) }
+}
+
+test "fixing every mark of one kind leaves a mirrored icon mirrored" (seed: u32) {
+  for axes in mirrors {
+    for drawn in drawings(seed).map(it => mirrored(it, axes)) {
+      for kind in [Kind.stray, Kind.corner] {
+        expect is_mirrored(fixed(drawn, of_kind(kind, drawn)), axes)
+      }
+    }
+  }
 }
 
 // Whether the pixel is the elbow of this L, turned any way, with an arm that ends after one pixel.

@@ -60,6 +60,30 @@ pub fn filled(drawing: Grid) -> Grid {
   grid
 }
 
+pub type Axis = left_right | top_bottom
+
+pub const mirrors: List<List<Axis>> = [[:left_right], [:top_bottom], [:left_right, :top_bottom]]
+
+fn reflected(point: Point, axis: Axis, side: Side) -> Point {
+  match axis {
+    :left_right => Point(side - 1 - point.x, point.y)
+    :top_bottom => Point(point.x, side - 1 - point.y)
+  }
+}
+
+pub fn mirrored(drawing: Grid, axes: [Axis]) -> Grid {
+  var grid = copy drawing
+  for axis in axes {
+    for point in grid.points() { grid.set(reflected(point, axis, grid.side), grid.at(point)) }
+  }
+
+  grid
+}
+
+pub fn is_mirrored(grid: Grid, axes: [Axis]) -> Bool {
+  axes.all(axis => grid.points().all(it => grid.at(it) == grid.at(reflected(it, axis, grid.side))))
+}
+
 // A drawing whose rows are separated by spaces.
 pub fn sketch(side: Side, rows: Str) -> Grid { Grid.drawn(side, rows.replace(" ", "\n")) }
 
