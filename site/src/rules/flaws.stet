@@ -38,7 +38,9 @@ fn stray_pixels(grid: Grid) -> List<Flaw> {
     if grid.at(point) == clear or grid.at(point) == grid.at(point.moved(1, 0)) { return none }
     neighbors = point.around().filter(it => it.is_within(grid.side)).map(it => grid.at(it))
     if neighbors.has(grid.at(point)) { return none }
-    commonest = try neighbors.max_by(ink => neighbors.count(other => other == ink))
+
+    // A tie doesn't depend on position, so a mirrored icon stays mirrored.
+    commonest = try neighbors.max_by(ink => (neighbors.count(other => other == ink), ink))
     some(Flaw { kind: :stray, points: [point], mend: commonest })
   })
 }
