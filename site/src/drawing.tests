@@ -113,6 +113,17 @@ test "the arrow keys and Space draw" {
   expect tab.texts(css(".position")) == ["18, 15"]
 }
 
+test "a keyboard stroke goes on from where it was, if the mouse leaves the board" {
+  tab = open_blank()
+  point_at(tab, 2, 2)
+  tab.press_in(board, "right")
+  tab.key_down("space")
+  tab.hover("Export")
+  tab.press("right")
+  tab.key_up("space")
+  expect painted(tab, black) == "3,2 4,2"
+}
+
 test "starting a new icon can be undone, even from a size that the old one lacks" {
   tab = open_blank()
   choose_size(tab, 12)
