@@ -1,4 +1,4 @@
-import test_tabs { css }
+import test_tabs { BrowserTab, css }
 import ./driving { black, board, choose_size, drag, open_blank, painted, point_at, red }
 
 with test_tabs
@@ -122,6 +122,35 @@ test "a keyboard stroke goes on from where it was, if the mouse leaves the board
   tab.press("right")
   tab.key_up("space")
   expect painted(tab, black) == "3,2 4,2"
+}
+
+type Meddling = hover | leave | click | touch | interrupted_touch
+
+fn meddle(tab: BrowserTab, meddling: Meddling) {
+  point_at(tab, 25, 3)
+  match meddling {
+    :hover => point_at(tab, 28, 5)
+    :leave => tab.hover("Export")
+    :click => drag(tab, [(28, 5)])
+    :touch | :interrupted_touch => {
+      tab.finger_down(board, 28.5, 5.5)
+      if meddling == :touch { tab.finger_up() } else { tab.cancel_touch() }
+    }
+  }
+}
+
+test "nothing that a pointer does moves a keyboard stroke or its cursor" {
+  set_time_limit(120s)
+  tab = open_blank()
+  for key in ["up", "up", "left"] { tab.press_in(board, key) }
+
+  tab.key_down("space")
+  tab.press("left")
+  meddle(tab, each(Meddling.all))
+  expect tab.texts(css(".position")) == ["14, 14"]
+  tab.press("left")
+  tab.key_up("space")
+  expect painted(tab, black) == "13,14 14,14 15,14"
 }
 
 test "starting a new icon can be undone, even from a size that the old one lacks" {
