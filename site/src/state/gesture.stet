@@ -53,7 +53,10 @@ pub fn interrupt(source: Source) {
 
 pub fn cancel() { @current = none }
 
-pub fn hide_cursor() { @cursor = none }
+// A stroke keeps its cursor, since the arrow keys go on from there.
+pub fn hide_cursor() {
+  if @current is none { @cursor = none }
+}
 
 // Another tab can replace the icon, so that the original's size is now a smaller one's. A stroke
 // that was meant for the original mustn't then paint over the retouches.
