@@ -53,6 +53,16 @@ test "the right button erases, and Alt picks a color" {
   expect painted(tab, black) == "2,1 8,8"
 }
 
+test "the right button erases a retouch, and doesn't release it, while Release is chosen" {
+  tab = open_blank()
+  tab.press("3")
+  drag(tab, [(1, 1)])
+  tab.click("Release")
+  point_at(tab, 1, 1)
+  tab.right_click(board)
+  expect painted(tab, black) == "" and tab.texts(css("[role=tab] small"))[2] == "1 retouched"
+}
+
 test "the help lists this icon's sizes" {
   tab = open_blank()
   tab.press("?")
