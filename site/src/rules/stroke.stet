@@ -20,6 +20,19 @@ fn Mirror.reflect(self, points: [Point], side: Side) -> List<Point> {
 // What the designer has in her hand.
 pub data Pen { tool: Tool = :brush, ink: Ink = 1, width: Width = 1, mirror: Mirror = Mirror {} }
 
+// The pen that the right button holds.
+pub fn Pen.erasing(self) -> Pen { Pen { ..self, ink: clear } }
+
+// Whichever tool is chosen, the right button only makes pixels transparent.
+pub proof fn erasing_clears(stroke: Stroke, pen: Pen, grid: Grid) {
+  require stroke.pen == pen.erasing()
+
+  claim stroke.pen.tool != :picker
+  claim if stroke.change(grid) returns change {
+    change is :paint(_, dabs) and dabs.all(dab => dab.ink == clear)
+  }
+}
+
 // The pixels that the pen touches when it's at one point.
 pub fn Pen.footprint(self, point: Point, side: Side) -> List<Point> {
   match @tool {

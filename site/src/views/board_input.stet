@@ -1,5 +1,5 @@
 // Turns the board's pointer and key events into gestures.
-import ../rules/grid { Point, clear }
+import ../rules/grid { Point }
 import ../rules/stroke { Pen }
 import ../state/gesture
 import ../state/hand
@@ -12,7 +12,7 @@ pub fn press(event: PointerEvent) {
   pen = match event.button {
     board_input.main_button if event.alt => Pen { tool: :picker }
     board_input.main_button => hand.pen
-    board_input.second_button => Pen { ..hand.pen, ink: clear }
+    board_input.second_button => hand.pen.erasing()
     else => return
   }
 
