@@ -20,8 +20,10 @@ fn Mirror.reflect(self, points: [Point], side: Side) -> List<Point> {
 // What the designer has in her hand.
 pub data Pen { tool: Tool = :brush, ink: Ink = 1, width: Width = 1, mirror: Mirror = Mirror {} }
 
-// The pen that the right button holds.
-pub fn Pen.erasing(self) -> Pen { Pen { ..self, ink: clear } }
+// The pen that the right button holds. A tool that doesn't use ink gives way to the eraser.
+pub fn Pen.erasing(self) -> Pen {
+  Pen { ..self, tool: if @tool is :move | :picker | :release { :eraser } else { @tool }, ink: clear }
+}
 
 // Whichever tool is chosen, the right button only makes pixels transparent.
 pub proof fn erasing_clears(stroke: Stroke, pen: Pen, grid: Grid) {
