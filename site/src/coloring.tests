@@ -18,6 +18,19 @@ test "changing a color repaints every size, as one step" {
   expect painted(tab, yellow, picture: small) == flame and tab.is_disabled("Undo")
 }
 
+// Closing the picker with Escape sends `input` with the color that it had, and no `change`.
+test "Undo brings back a color after its picker has been closed without a choice" {
+  tab = open_tab("/")
+  tab.type("Change this color", "#123456")
+  tab.click("Brush")
+  tab.focus("Change this color")
+  tab.fire_event("Change this color", "input")
+  tab.press("ctrl+z")
+  expect tab.texts(css(".hex")) == [black]
+  tab.click("Brush")
+  expect tab.texts(css(".hex")) == [black] and tab.is_enabled("Redo")
+}
+
 test "a new color is ready to paint with, until the palette is full" {
   tab = open_blank()
   tab.click("Add a color")
