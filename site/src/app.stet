@@ -65,6 +65,10 @@ claim never uses workshop.apply except [
   mixing.remove_color,
 ]
 
+// Undo and Redo act on the icon that's shown, so no color may still be on trial.
+claim before workshop.undo_step() { mixing.keep_trial called }
+claim before workshop.redo_step() { mixing.keep_trial called }
+
 // Each way to paint, release or recolor belongs to one part of the page.
 claim never uses gesture.finish except [Board]
 claim never uses flaws.mending except [FlawList]
