@@ -4,6 +4,7 @@ import ../rules/grid { Side }
 import ../rules/stroke { Tool }
 import ../state/gesture
 import ../state/hand
+import ../state/mixing
 import ../state/overlay { Overlay }
 import ../state/workshop
 import ./tool_labels { key_for, label_of }
@@ -48,7 +49,12 @@ pub fn press(event: KeyEvent) {
     return
   }
 
-  chosen = @listener.press(event, @all) else return
+  if @listener.press(event, @all) is some(chosen) { run(chosen) }
+}
+
+pub fn run(chosen: Action) {
+  // A key leaves the focus in the color field, whose picker can close without a `change`.
+  mixing.keep_trial()
   match chosen {
     :choose_tool(tool) => if hand.can_use(tool) { hand.choose_tool(tool) }
     :choose_side(side) => workshop.choose_side(side)

@@ -6,6 +6,7 @@ import ../rules/samples { Sample }
 import ../state/filing
 import ../state/overlay
 import ../state/workshop
+import ./commands
 
 pub view TopBar() {
   <header class="top-bar">
@@ -43,7 +44,7 @@ pub view TopBar() {
         aria-label="Undo"
         data-tip="Undo"
         disabled={not workshop.can_undo}
-        on.click={workshop.undo_step()}
+        on.click={commands.run(:undo)}
       >
         <Icon name={icons.undo_2}/>
       </button>
@@ -52,7 +53,7 @@ pub view TopBar() {
         aria-label="Redo"
         data-tip="Redo"
         disabled={not workshop.can_redo}
-        on.click={workshop.redo_step()}
+        on.click={commands.run(:redo)}
       >
         <Icon name={icons.redo_2}/>
       </button>
