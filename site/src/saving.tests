@@ -17,6 +17,13 @@ test "the drawing, the retouches and the name outlast a reload" {
   expect painted(tab, black) == "0,0 5,6"
 }
 
+test "a name that's still being typed outlasts a reload" {
+  tab = open_blank()
+  tab.type("Name", "Fox")
+  tab.reload()
+  expect tab.value("Name") == "Fox"
+}
+
 test "two tabs that draw at once keep both strokes, and neither can undo the other's" {
   first = open_blank()
   second = open_tab("/")
