@@ -24,6 +24,31 @@ test "a name that's still being typed outlasts a reload" {
   expect tab.value("Name") == "Fox"
 }
 
+test "what a field shows is kept, however the page is left" {
+  (field, text) = each(("Name", "Fox"), ("Change this color", "#123456"))
+  tab = open_blank()
+  tab.type(field, text)
+  way = each("reload", "close", "hide")
+  if way == "reload" { tab.reload() } else if way == "close" { tab.close() } else { tab.hide() }
+  expect open_tab("/").value(field) == text
+}
+
+test "leaving the page saves no name that wasn't being typed" {
+  tab = open_tab("/")
+  tab.type("Name", "Fox")
+  tab.press("enter")
+  fox = tab.stored(:local, "icon")
+  tab.click("Undo")
+  if each(false, true) {
+    tab.type("Name", "Rocket")
+    tab.click("Brush")
+  }
+
+  tab.store(:local, "icon", fox, is_heard: false)
+  tab.reload()
+  expect tab.value("Name") == "Fox"
+}
+
 test "two tabs that draw at once keep both strokes, and neither can undo the other's" {
   first = open_blank()
   second = open_tab("/")
