@@ -33,6 +33,13 @@ pub fn add_color() {
 
 pub fn remove_color(ink: Ink) { workshop.apply(:remove_color(ink)) }
 
+task keep_trial_on_leaving {
+  loop {
+    await workshop.wait_for_leaving()
+    keep_trial()
+  }
+}
+
 // The picker can go without a last event, as when another tab removes its color.
 task drop_orphaned_trial {
   restart on workshop.icon.palette

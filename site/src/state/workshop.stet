@@ -58,6 +58,9 @@ pub fn redo_step() {
   if @history.redo(edit draft) { @saved.set(draft) }
 }
 
+// Waits for the last chance to save. A phone may discard a hidden page without another event.
+pub fn wait_for_leaving() { await Window.wait_for(["visibilitychange", "pagehide"]) }
+
 fn save_as_step(next: Icon) {
   if next == @icon { return }
   @history.record(@icon)

@@ -30,14 +30,7 @@ pub view TopBar() {
     >
       <Icon name={icons.save}/>
     </button>
-    <input
-      class="name"
-      aria-label="Name"
-      placeholder="Name"
-      maxlength="60"
-      value={workshop.icon.name}
-      on.change={workshop.rename(value)}
-    />
+    <NameField/>
     <div class="actions">
       <button
         class="ghost icon"
@@ -63,6 +56,33 @@ pub view TopBar() {
       <button class="primary" on.click={overlay.show(:export)}>"Export"</button>
     </div>
   </header>
+}
+
+// A name is one step to undo, so it isn't saved until the field or the page is left.
+view NameField() {
+  var typed: Text? = none
+
+  fn keep_typed() {
+    if @typed.take() is some(name) { workshop.rename(name) }
+  }
+
+  task keep_on_leaving {
+    loop {
+      await workshop.wait_for_leaving()
+      keep_typed()
+    }
+  }
+
+  <input
+    class="name"
+    aria-label="Name"
+    placeholder="Name"
+    maxlength="60"
+    value={@typed else workshop.icon.name}
+    on.input={@typed = value}
+    on.change={keep_typed()}
+    on.blur={keep_typed()}
+  />
 }
 
 view NewMenu() {
