@@ -22,7 +22,11 @@ pub data Pen { tool: Tool = :brush, ink: Ink = 1, width: Width = 1, mirror: Mirr
 
 // The pen that the right button holds. A tool that doesn't use ink gives way to the eraser.
 pub fn Pen.erasing(self) -> Pen {
-  Pen { ..self, tool: if @tool is :move | :picker | :release { :eraser } else { @tool }, ink: clear }
+  Pen {
+    ..self,
+    tool: if @tool is :move | :picker | :release { :eraser } else { @tool },
+    ink: clear,
+  }
 }
 
 // Whichever tool is chosen, the right button only makes pixels transparent.
