@@ -157,6 +157,8 @@ spec fn is_painted_by(dabs: [Dab], was: Icon, now: Icon) -> Bool {
 // This is the only way to change an icon. It leaves out any part of a change that would break a
 // rule, such as paint in a color that another tab has just removed.
 pub fn Icon.apply(edit self, change: Change) {
+  claim never panics
+
   // A retouch lasts until it's released, or is itself painted over.
   claim every spot, ink in old @retouches {
     aims_at(change, spot, @large.side) or @retouches.get(spot) == ink

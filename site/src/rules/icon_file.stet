@@ -30,6 +30,9 @@ pub fn IconFile.of(icon: Icon) -> IconFile {
 // The icon is rebuilt by ordinary changes, so it keeps every rule. A file is refused if any of it
 // was left out on the way.
 pub fn IconFile.icon(self) -> Icon? {
+  // `drawing` has a letter for each of a palette's inks, but that's only tested.
+  claim never panics except [Grid.drawing]
+
   side = try large_sides.first_where(it => it == @rows.size)
   var found = Map<Ink, Rgb>()
   for color in @colors { found[color.ink] = try Rgb.parse(color.hex) }

@@ -7,6 +7,9 @@ pub spec fn covers(rect: Rect, point: Point) -> Bool {
   rect.x <= point.x < rect.x + rect.width and rect.y <= point.y < rect.y + rect.height
 }
 
+// A rectangle with a negative height covers no pixel, but in a path it would paint some.
+pub spec fn has_area(rect: Rect) -> Bool { rect.width >= 1 and rect.height >= 1 }
+
 // Each opaque pixel is under just one rectangle, which has its color. There's none over a
 // transparent pixel, or beyond the edges.
 pub spec fn is_exact_cover(rects: [Rect], grid: Grid) -> Bool {
@@ -21,6 +24,7 @@ pub spec fn is_exact_cover(rects: [Rect], grid: Grid) -> Bool {
 // Some shapes take fewer wide rectangles and others fewer tall ones, so this tries both.
 pub fn cover(grid: Grid) -> List<Rect> {
   claim is_exact_cover(result, grid)
+  claim result.all(rect => has_area(rect))
 
   wide = cut(grid, :wide)
   tall = cut(grid, :tall)
@@ -60,6 +64,7 @@ type Grain = wide | tall
 // Takes a rectangle from the first pixel that's left, and rubs it out, until none are left.
 fn cut(grid: Grid, grain: Grain) -> List<Rect> {
   claim is_exact_cover(result, grid)
+  claim result.all(rect => has_area(rect))
 
   var left = copy grid, rects = List<Rect>()
   for y in 0..grid.side {

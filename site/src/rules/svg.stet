@@ -1,7 +1,7 @@
 // Writes a grid's rectangles as SVG.
 import ./grid { Grid, Ink, Point, Side, clear }
 import ./palette { Palette, Rgb }
-import ./rectangles { Rect, cover, covers }
+import ./rectangles { Rect, cover, covers, has_area }
 
 // The rectangles of one color.
 pub data Layer { key ink: Ink, color: Rgb, rects: List<Rect> }
@@ -21,6 +21,7 @@ pub spec fn paint_exactly(stack: [Layer], grid: Grid, palette: Palette) -> Bool 
 
 pub fn layers(grid: Grid, palette: Palette) -> List<Layer> {
   claim paint_exactly(result, grid, palette)
+  claim result.all(layer => layer.rects.all(rect => has_area(rect)))
 
   // No ink is split between two layers.
   claim every later in 0..result.size {
