@@ -1,5 +1,5 @@
 import ./shapes
-import ./sketches { filled, is_mirrored, mirrored, mirrors, scribbles, sketch, speckles }
+import ./sketches { Axis, filled, is_mirrored, mirrored, mirrors, scribbles, sketch, speckles }
 
 fn found_in(rows: Str) -> List<Flaw> { find(sketch(12, rows)) }
 
@@ -229,6 +229,39 @@ test "a step is marked if it's shorter or longer than both its neighbors, up to 
   }
 
   expect marked == expected
+}
+
+test "each uneven step of a closed outline is marked once, whatever is inside and around it" (
+  lengths: Lengths,
+  is_upright: Bool,
+  is_on_color: Bool,
+  is_filled: Bool,
+) {
+  // This draws the top left quarter, from the middle of its top, and mirrors it.
+  (middle, turn) = (stair_side / 2, Turn { is_upright, is_backward: false, is_upside_down: false })
+  steps = lengths.map(it => 1 + it % 4)
+  var quarter = Grid.blank(stair_side), uneven = Grid.blank(stair_side)
+  for level, length in steps {
+    start = steps[..level].sum()
+    for along in (if is_filled { 0 } else { start })..start + length {
+      quarter.set(
+        turn.place(middle - 1 - along, middle - steps.size + level),
+        if along < start { 1 } else { 5 },
+      )
+    }
+
+    (some(previous), some(after)) = (steps.get(level - 1), steps.get(level + 1)) else continue
+    before = if level == 1 { 2 * previous } else { previous }
+    if min(before, after) <= length <= max(before, after) { continue }
+    for along in start..start + length {
+      uneven.set(turn.place(middle - 1 - along, middle - steps.size + level), 1)
+    }
+  }
+
+  (outline, expected) = (mirrored(quarter, Axis.all), mirrored(uneven, Axis.all))
+  marked = of_kind(:step, if is_on_color { filled(outline) } else { outline })
+  expect marked.flat_map(flaw => flaw.points).sorted_by(it => (it.y, it.x))
+    == expected.points().filter(it => expected.at(it) != clear)
 }
 
 test "in any drawing, a marked step is a short, straight run along an edge of one color" (
