@@ -92,6 +92,10 @@ test "the page says so if what was saved can't be read" {
   tab.store(:local, "icon", "[1, 2")
   tab.visit("/")
   expect tab.has_text(role(:alert), "couldn't be read") and tab.value("Name") == "Rocket"
+
+  // The next save sets that text aside.
+  tab.click("Add a color")
+  expect tab.stored(:local, "icon.unread") == "[1, 2"
 }
 
 test "drawing goes on when the browser's storage is full" {

@@ -1,5 +1,6 @@
 import ./samples { Sample }
 import ./sketches { Place }
+import ./svg
 
 type AnyInk = u8 where it <= 24
 
@@ -21,6 +22,17 @@ test "a saved icon reads back the same" (name: Text, edits: List<Edit>) {
   }
 
   expect json.try_decode<Icon>(json.encode(made)) == made
+}
+
+const downloaded: Str = embed "samples/rocket.icon.json"
+
+test "a file that the page once saved still opens, and exports at every size" {
+  opened = json.decode<Icon>(downloaded)
+  expect opened.name == "Rocket" and opened.large == Sample.rocket.icon().large
+  expect opened.retouched(16).size == 32
+  for side in opened.sides() {
+    expect svg.document(opened.version(side), opened.palette, :rects).contains("#ef4b57")
+  }
 }
 
 test "the last ink reads back" {
