@@ -47,6 +47,7 @@ fn numbers_in(text: Str) -> List<Int> {
 }
 
 pub const black = "#1f1b33"
+pub const white = "#ffffff"
 pub const red = "#ef4b57"
 pub const yellow = "#ffdc5e"
 pub const blue = "#3577d9"

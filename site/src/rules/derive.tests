@@ -6,6 +6,11 @@ import ./sketches {
 
 const starter = Palette.starter()
 
+const dark: Ink = 1
+const white: Ink = 2
+const red: Ink = 5
+const blue: Ink = 9
+
 fn shrunk(large: Side, small: Side, rows: Str) -> Text {
   rows_of(derive(sketch(large, rows), small, starter))
 }
@@ -17,11 +22,13 @@ expect large_sides == [32, 48, 64]
 
 fn smaller_sides(large: Grid) -> List<Side> { Icon.blank("", large.side).sides()[1..] }
 
-fn every_size(large: Grid) -> List<Grid> {
+fn shrink(large: Grid, side: Side) -> Grid {
   require large.points().all(point => starter.offers(large.at(point)))
 
-  smaller_sides(large).map(side => derive(large, side, starter))
+  derive(large, side, starter)
 }
+
+fn every_size(large: Grid) -> List<Grid> { smaller_sides(large).map(side => shrink(large, side)) }
 
 test "an outline one pixel wide beats the interior that has most of each cell" {
   box = "444444444 " + "455555554 ".repeat(7) + "444444444"
@@ -153,4 +160,57 @@ test "an outlined oval or box never leaks its filling" (original: Original, marg
   (from, to) = (Point(left, top), Point(side - 1 - right, side - 1 - bottom))
   expect_no_leak(side, shapes.oval(from, to))
   expect_no_leak(side, shapes.box(from, to))
+}
+
+fn paint(edit grid: Grid, points: [Point], ink: Ink) {
+  for point in points { grid.set(point, ink) }
+}
+
+fn middle_of(points: [Point]) -> Point {
+  Point(points.sum(it => it.x) / points.size, points.sum(it => it.y) / points.size)
+}
+
+// A board with one closed shape on it.
+fn outlined(side: Side, outline: [Point], ground: Ink, line: Ink, filling: Ink) -> Grid {
+  var grid = Grid.blank(side)
+  paint(edit grid, grid.points(), ground)
+  paint(edit grid, outline, line)
+  paint(edit grid, shapes.region(grid, middle_of(outline)), filling)
+  grid
+}
+
+fn inset_box(side: Side, margin: Int) -> List<Point> {
+  shapes.box(Point(margin, margin), Point(side - 1 - margin, side - 1 - margin))
+}
+
+fn expect_frame(large: Grid, side: Side, rim: Ink, rest: Ink) {
+  frame = outlined(side, inset_box(side, 0), clear, rim, rest)
+  expect rows_of(shrink(large, side)) == rows_of(frame)
+}
+
+test "a dark box one pixel inside a white board becomes the rim" {
+  expect_frame(outlined(32, inset_box(32, 1), white, dark, white), each(16, 12), dark, white)
+}
+
+test "so does one that's three pixels in, around another color" {
+  expect_frame(outlined(64, inset_box(64, 3), white, dark, red), 16, dark, red)
+}
+
+test "and so does a light box with the background on both sides" {
+  expect_frame(outlined(48, inset_box(48, 1), blue, white, blue), 16, white, blue)
+}
+
+test "a dark circle that touches the edges of a white board holds its filling in" {
+  circle = shapes.oval(Point(0, 0), Point(31, 31))
+  for small in every_size(outlined(32, circle, white, dark, red)) {
+    filling = small.points().filter(point => small.at(point) == red)
+    expect not filling.is_empty()
+    expect filling.filter(point => point.beside().any(it => [white, clear].has(small.at(it)))) == []
+  }
+}
+
+test "a dark outline along the board's edge beats a highlight between it and the filling" {
+  var large = outlined(32, inset_box(32, 0), clear, dark, blue)
+  paint(edit large, shapes.trail([Point(30, 1), Point(1, 1), Point(1, 30)]), white)
+  expect_frame(large, 16, dark, blue)
 }
