@@ -1,4 +1,6 @@
-import ./icon { Icon, large_sides }
+import random
+import ./icon { Dab, Icon, large_sides, repaint }
+import ./palette { Rgb }
 import ./shapes
 import ./sketches {
   Patch, filled, is_mirrored, mirrored, mirrors, patchwork, rows_of, scribbles, sketch, speckles,
@@ -78,11 +80,9 @@ test "a smaller size of a filled icon has only the original's inks" (
 }
 
 test "a straight line is never lost or doubled, wherever it lies" {
-  (large_side, ground, is_upright) = (each(large_sides), each(clear, 2), each(false, true))
-
-  // Any nearer the edge, the ground outside the line would be a thin line on the silhouette.
-  margin = if large_side == 64 { 4 } else { 3 }
-  for place in margin..large_side - margin {
+  (large_side, is_upright) = (each(large_sides), each(false, true))
+  ground = each(clear, white, dark)
+  for place in 0..large_side {
     var large = Grid.blank(large_side)
     for point in large.points() {
       large.set(point, if across(point, is_upright) == place { 3 } else { ground })
@@ -213,4 +213,107 @@ test "a dark outline along the board's edge beats a highlight between it and the
   var large = outlined(32, inset_box(32, 0), clear, dark, blue)
   paint(edit large, shapes.trail([Point(30, 1), Point(1, 1), Point(1, 30)]), white)
   expect_frame(large, 16, dark, blue)
+}
+
+type StarterColor = u8 where 1 <= it <= 12
+
+expect starter.colors.size == 12
+
+fn is_darker(ink: Ink, other: Ink) -> Bool { starter.darkness(ink) > starter.darkness(other) }
+
+// At every size, a fill from the shape's middle would meet nothing but the outline.
+fn expect_closed(side: Side, outline: [Point], ground: Ink, line: Ink, filling: Ink) {
+  middle = middle_of(outline)
+  for small in every_size(outlined(side, outline, ground, line, filling)) {
+    start = Point(middle.x * small.side / side, middle.y * small.side / side)
+    leaks = shapes.region(small, start).filter(point => {
+      point.beside().any(it => small.at(it) != filling and small.at(it) != line)
+    })
+
+    expect small.at(start) == filling and (small.side, leaks) == (small.side, [])
+  }
+}
+
+// The first and last of at least half the board's rows or columns, often with a narrow margin.
+fn draw_extent(side: Side, edit dice: random.Rng) -> (Int, Int) {
+  near = dice.below(if dice.chance(0.7) { 5 } else { side / 2 + 1 })
+  far = dice.below(side / 2 + 1 - near)
+  if dice.chance(0.5) { (near, side - 1 - far) } else { (far, side - 1 - near) }
+}
+
+test "on a background, an outline stays closed if it's darker or has that on both sides" (
+  original: Original,
+  ground: StarterColor,
+  seed: u32,
+) {
+  side = large_sides[original]
+  var dice = random.new(seed)
+  for line in starter.colors.keys().filter(it => it != ground) {
+    fillings = starter.colors.keys().filter(it => {
+      if is_darker(line, ground) { it != line } else { it == ground }
+    })
+
+    filling = fillings[dice.below(fillings.size)]
+    (left, right) = draw_extent(side, edit dice)
+    (top, bottom) = draw_extent(side, edit dice)
+    (from, to) = (Point(left, top), Point(right, bottom))
+    for outline in [shapes.oval(from, to), shapes.box(from, to)] {
+      if board_corners(side).any(corner => outline.has(corner)) { continue }
+      expect_closed(side, outline, ground, line, filling)
+    }
+  }
+}
+
+fn board_corners(side: Side) -> List<Point> {
+  [Point(0, 0), Point(side - 1, 0), Point(0, side - 1), Point(side - 1, side - 1)]
+}
+
+test "filling the background changes no thin frame, whatever its margin, width or crossbars" {
+  (side, has_bars) = (each(large_sides), each(false, true))
+  for margin in 1..=4 {
+    var drawing = Grid.blank(side)
+    for width in 1..=3 {
+      paint(edit drawing, inset_box(side, margin + width - 1), red)
+      if has_bars {
+        (at, last) = (12 + width, side - 1 - margin)
+        paint(edit drawing, shapes.line(Point(at, margin), Point(at, last)), red)
+        paint(edit drawing, shapes.line(Point(margin, at), Point(last, at)), red)
+      }
+
+      for small in smaller_sides(drawing).filter(it => width * it < side) {
+        for ground in [white, dark] {
+          expect rows_of(shrink(filled(drawing, ground), small))
+            == rows_of(filled(shrink(drawing, small), ground))
+        }
+      }
+    }
+  }
+}
+
+test "an outline along the edge beats any lighter highlight between it and another color" (
+  original: Original,
+  line: StarterColor,
+  filling: StarterColor,
+  length: Margin,
+) {
+  side = large_sides[original]
+  if filling == line { return }
+  for highlight in starter.colors.keys().filter(it => is_darker(line, it)) {
+    var large = outlined(side, inset_box(side, 0), clear, line, filling)
+    for width in 1..=2 {
+      paint(edit large, shapes.block(Point(1, 1), Point(1 + length, width)), highlight)
+      paint(edit large, shapes.block(Point(1, 1), Point(width, side - 2)), highlight)
+      for small in every_size(large) {
+        expect inset_box(small.side, 0).filter(point => small.at(point) != line) == []
+      }
+    }
+  }
+}
+
+test "there's no background if one corner has another swatch, even one that looks the same" {
+  var made = Icon.blank("", 32)
+  made.apply(repaint(outlined(32, inset_box(32, 1), white, dark, white)))
+  made.apply(:set_color(13, Rgb { red: 255, green: 255, blue: 255 }))
+  made.apply(:paint(32, [Dab { point: each(board_corners(32)), ink: each(13, red, clear) }]))
+  expect not made.version(16).has(dark)
 }

@@ -51,10 +51,10 @@ pub fn scribbles(side: Side, seed: u32) -> Grid {
 }
 
 // The same drawing, on a ground that leaves nothing transparent.
-pub fn filled(drawing: Grid) -> Grid {
+pub fn filled(drawing: Grid, ground: Ink = 4) -> Grid {
   var grid = copy drawing
   for point in drawing.points() {
-    if drawing.at(point) == clear { grid.set(point, 4) }
+    if drawing.at(point) == clear { grid.set(point, ground) }
   }
 
   grid
