@@ -1,5 +1,6 @@
 // Derives a small icon from a large one without blending. The large pixels under each small one
 // vote for its color, and thin lines outvote flat areas.
+import ./background
 import ./corners
 import ./grid { Grid, Ink, Point, Side, clear }
 import ./palette { Palette }
@@ -30,7 +31,7 @@ pub fn derive(large: Grid, side: Side, palette: Palette) -> Grid {
   for cell in small.points() {
     invariant small.side == side and keeps_to(small, palette)
 
-    winner = elect(candidates(large, scale, cell, palette), palette)
+    winner = decide(large, scale, cell, palette)
     small.set(cell, winner.ink)
     if winner.votes.line > 0 { lines.push((cell, winner.votes.area)) }
   }
@@ -44,6 +45,20 @@ pub fn derive(large: Grid, side: Side, palette: Palette) -> Grid {
   }
 
   small
+}
+
+fn decide(large: Grid, scale: Scale, cell: Point, palette: Palette) -> Candidate {
+  proved require keeps_to(large, palette)
+  claim palette.offers(result.ink)
+
+  standing = candidates(large, scale, cell, palette)
+  winner = elect(standing, palette)
+  if not cell.is_on_rim(scale.small) or background.of(large) != winner.ink { return winner }
+
+  // A narrow margin of background votes as if it were the outline, so it gives way to a real one.
+  outlines =
+    standing.filter(it => background.yields_to(it.ink, winner.ink, cell, large, scale, palette))
+  if outlines.is_empty() { winner } else { elect(outlines, palette) }
 }
 
 // A tie goes to the darker color and never depends on position, so a mirrored icon stays mirrored.

@@ -317,3 +317,15 @@ test "there's no background if one corner has another swatch, even one that look
   made.apply(:paint(32, [Dab { point: each(board_corners(32)), ink: each(13, red, clear) }]))
   expect not made.version(16).has(dark)
 }
+
+test "a margin gives way to the frame, and not to a bolder highlight inside it" {
+  var large = outlined(64, inset_box(64, 1), red, blue, dark)
+  paint(edit large, inset_box(64, 2), white)
+  expect_frame(large, 16, blue, dark)
+}
+
+test "a circle has its doubled corners thinned on a background, just as it does without one" {
+  circle = shapes.oval(Point(0, 0), Point(31, 31))
+  expect every_size(outlined(32, circle, white, dark, red))
+    == every_size(outlined(32, circle, clear, dark, red)).map(small => filled(small, white))
+}

@@ -29,6 +29,9 @@ pub fn Point.around(self) -> List<Point> {
 
 pub fn Point.is_within(self, side: Int) -> Bool { 0 <= @x < side and 0 <= @y < side }
 
+// Whether the pixel is in one of the outermost rows or columns.
+pub fn Point.is_on_rim(self, side: Int) -> Bool { min(@x, @y) == 0 or max(@x, @y) == side - 1 }
+
 pub type Grid { pub readonly side: Side, rows: List<List<Ink>> }
   claim @rows.size == @side
   claim every row in @rows { row.size == @side }
