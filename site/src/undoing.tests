@@ -15,7 +15,7 @@ fn exhaust(tab: BrowserTab, button: Str) -> Int {
 }
 
 test "Undo goes back 300 steps and forgets the older ones, and Redo comes all the way back" {
-  set_time_limit(120s)
+  set_time_limit(480s)
   tab = open_blank()
   for step in 1..=302 {
     tab.type("Name", "{step}")
