@@ -14,7 +14,14 @@ pub fn of(large: Grid) -> Ink? {
 
 // Whether the cell has a thin line of this ink that's darker than the background, or has that on
 // both sides.
-pub fn yields_to(ink: Ink, ground: Ink, cell: Point, large: Grid, scale: Scale, palette: Palette) -> Bool {
+pub fn yields_to(
+  ink: Ink,
+  ground: Ink,
+  cell: Point,
+  large: Grid,
+  scale: Scale,
+  palette: Palette,
+) -> Bool {
   if ink == ground { return false }
   is_darker = palette.darkness(ink) > palette.darkness(ground)
   scale.points_under(cell).any(point => {
