@@ -1,0 +1,29 @@
+// A picture as a PNG file holds it, of any shape and in any colors.
+
+// Red, green, blue and opacity, from the highest byte down. A picture can have four million of
+// these, which is too many for a record each.
+pub type Rgba = u32
+
+pub const transparent: Rgba = 0
+
+pub fn rgba(red: u8, green: u8, blue: u8, opacity: u8) -> Rgba {
+  (u32(red) << 24) | (u32(green) << 16) | (u32(blue) << 8) | opacity
+}
+
+pub const max_length = 2048
+
+// A width or a height.
+pub type Length = Int where 1 <= it <= max_length
+
+pub type Bitmap { pub readonly width: Length, pub readonly height: Length, rows: List<List<Rgba>> }
+  claim @rows.size == @height
+  claim every row in @rows { row.size == @width }
+
+pub fn Bitmap.new(width: Length, height: Length, pixel: pure fn(Int, Int) -> Rgba) -> Bitmap {
+  rows = List.filled_by(height, y => List.filled_by(width, x => pixel(x, y)))
+  Bitmap { width, height, rows }
+}
+
+pub fn Bitmap.at(self, x: Int, y: Int) -> Rgba { @rows[y][x] }
+
+pub fn Bitmap.set(edit self, x: Int, y: Int, pixel: Rgba) { @rows[y][x] = pixel }
