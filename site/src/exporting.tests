@@ -1,5 +1,8 @@
-import test_tabs { BrowserTab, css }
+import test_tabs { BrowserTab, css, open_tab }
 import ./driving { choose_size, drag, open_blank, red }
+import ./rules/bitmap { Bitmap }
+import ./rules/png_file
+import ./rules/samples { Sample }
 
 with test_tabs
 
@@ -60,4 +63,35 @@ test "an empty size says so" {
   expect tab.is_visible("Nothing is drawn at this size yet.")
   tab.click("Close")
   expect tab.count(css("dialog")) == 0
+}
+
+test "a PNG has a solid square for each pixel, retouches included" {
+  (zoom, name) =
+    each((1, "minus-sign-16.png"), (2, "minus-sign-16@2x.png"), (4, "minus-sign-16@4x.png"))
+  tab = open_export()
+  tab.click("PNG")
+  tab.click(css("dialog button", text: "{zoom}×"))
+  expect tab.texts(css(".source p")) == ["{name} is {16 * zoom} pixels square."]
+  tab.click("Download 16 px")
+  file = tab.downloads()[0]
+  expect file.name == name
+  expect png_file.decode(file.body) == Bitmap(16 * zoom, 16 * zoom, (x, y) => {
+    match (x / zoom, y / zoom) {
+      (1..=3, 2) => 0x1f1b33ff
+      (9, 8) => 0xef4b57ff
+      else => 0
+    }
+  })
+}
+
+test "every size is downloaded as a PNG, at the chosen scale" {
+  tab = open_tab("/")
+  for label in ["Export", "PNG", "4×", "Download every size"] { tab.click(label) }
+
+  (files, rocket) = (tab.downloads(), Sample.rocket.icon())
+  expect files.size == 4
+  for index, side in [48, 32, 24, 16] {
+    expect files[index].name == "rocket-{side}@4x.png"
+    expect png_file.decode(files[index].body) == Bitmap.of(rocket.version(side), rocket.palette, 4)
+  }
 }

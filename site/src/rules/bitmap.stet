@@ -1,4 +1,6 @@
 // A picture as a PNG file holds it, of any shape and in any colors.
+import ./grid { Grid, Point }
+import ./palette { Palette, Rgb }
 
 // Red, green, blue and opacity, from the highest byte down. A picture can have four million of
 // these, which is too many for a record each.
@@ -8,6 +10,12 @@ pub const transparent: Rgba = 0
 
 pub fn rgba(red: u8, green: u8, blue: u8, opacity: u8) -> Rgba {
   (u32(red) << 24) | (u32(green) << 16) | (u32(blue) << 8) | opacity
+}
+
+// The pixel of a solid color, or of none.
+pub fn pixel_of(color: Rgb?) -> Rgba {
+  solid = color else return transparent
+  rgba(solid.red, solid.green, solid.blue, 255)
 }
 
 pub const max_length = 2048
@@ -27,3 +35,13 @@ pub fn Bitmap.new(width: Length, height: Length, pixel: pure fn(Int, Int) -> Rgb
 pub fn Bitmap.at(self, x: Int, y: Int) -> Rgba { @rows[y][x] }
 
 pub fn Bitmap.set(edit self, x: Int, y: Int, pixel: Rgba) { @rows[y][x] = pixel }
+
+// How wide a square each of an icon's pixels becomes.
+pub type Zoom = Int where it is 1 | 2 | 4
+
+pub const zooms: List<Zoom> = [1, 2, 4]
+
+pub fn Bitmap.of(grid: Grid, palette: Palette, zoom: Zoom) -> Bitmap {
+  length = grid.side * zoom
+  Bitmap(length, length, (x, y) => pixel_of(palette.colors.get(grid.at(Point(x / zoom, y / zoom)))))
+}

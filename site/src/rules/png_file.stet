@@ -68,3 +68,26 @@ pub fn decode(file: [u8]) -> Bitmap fails Refusal {
 
   png_rows.decode(header, rows)
 }
+
+pub fn encode(picture: Bitmap) -> List<u8> {
+  var header = List<u8>(), rows = List<u8>(), file = signature.list()
+  header.put_be32(u32(picture.width))
+  header.put_be32(u32(picture.height))
+  header.extend([8, ColorType.rgb_alpha.code, 0, 0, 0])
+  for y in 0..picture.height {
+    rows.push(0)  // The row has no filter.
+    for x in 0..picture.width { rows.put_be32(picture.at(x, y)) }
+  }
+
+  put_chunk(edit file, "IHDR", header)
+  put_chunk(edit file, "IDAT", gzip.compress(rows, format: :zlib))
+  put_chunk(edit file, "IEND", [])
+  file
+}
+
+fn put_chunk(edit file: List<u8>, name: [u8], body: [u8]) {
+  file.put_be32(u32(body.size))
+  file.extend(name)
+  file.extend(body)
+  file.put_be32(checksum_of(name, body))
+}

@@ -1,4 +1,5 @@
 import ./bitmap { Rgba, rgba }
+import ./sketches { Extent }
 
 // libpng wrote these, with every filter, a gamma, and the pixels split among several chunks. A name
 // gives the color type, the depth, the width and the height, and says if there's a tRNS chunk.
@@ -57,5 +58,55 @@ test "so is one with any byte damaged" {
     var damaged = indexed.list()
     damaged[at] ^= 1
     expect decode(damaged) fails Refusal.unreadable
+  }
+}
+
+test "a picture reads back from its file" (width: Extent, height: Extent, pixels: [Rgba; 13]) {
+  picture = Bitmap(width, height, (x, y) => pixels[(y * width + x) % 13])
+  expect decode(encode(picture)) == picture
+}
+
+// A file whose checksums are right, whatever else is wrong with it.
+fn file_with(width: u32, height: u32, layout: [u8], rows: [u8], extra: Str = "tEXt") -> List<u8> {
+  var file = signature.list()
+  put_chunk(edit file, "IHDR", concat([width.be_bytes(), height.be_bytes(), layout]))
+  put_chunk(edit file, extra, [0, 1, 2])
+  put_chunk(edit file, "IDAT", gzip.compress(rows, format: :zlib))
+  put_chunk(edit file, "IEND", [])
+  file
+}
+
+const gray: [u8] = [8, 0, 0, 0, 0]
+
+fn zeros(count: Int) -> List<u8> { List.filled(count, u8(0)) }
+
+test "a picture may be 2,048 pixels wide or high, and no more" {
+  expect decode(file_with(2048, 1, gray, zeros(2049))).width == 2048
+  expect decode(file_with(1, 2048, gray, zeros(4096))).height == 2048
+  expect decode(file_with(2049, 1, gray, zeros(2050))) fails Refusal.too_large
+  expect decode(file_with(1, 2049, gray, zeros(4098))) fails Refusal.too_large
+}
+
+test "one with no pixels, more than it declares, or an unknown chunk that matters is unreadable" {
+  expect decode(file_with(0, 1, gray, [])) fails Refusal.unreadable
+  expect decode(file_with(1, 1, gray, zeros(100_000))) fails Refusal.unreadable
+  expect decode(file_with(1, 1, gray, zeros(2), extra: "CgBI")) fails Refusal.unreadable
+}
+
+test "any layout is either read or refused" (rows: [u8; 9]) {
+  for depth in 0..=17 {
+    for code in 0..=7 {
+      for size in [2, 3, 4, 5, 7, 9] {
+        extra = if rows[1] % 2 == 0 { "PLTE" } else { "tRNS" }
+        row = concat([[rows[0] % 6], rows[1..size]])
+        file = file_with(1, 1, [u8(depth), u8(code), 0, 0, rows[2] % 3], row, extra: extra)
+        picture = decode(file) catch refusal {
+          expect refusal == :unreadable
+          continue
+        }
+
+        expect picture.width == 1 and depth is 1 | 2 | 4 | 8 | 16 and code is 0 | 2 | 3 | 4 | 6
+      }
+    }
   }
 }

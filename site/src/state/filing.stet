@@ -41,6 +41,6 @@ pub fn save_file() {
 }
 
 // The file is named after the icon.
-pub fn download(ending: Str, content_type: Str, text: Str) {
-  Files.download(Files.from_bytes(file_stem(workshop.icon.name) + ending, content_type, text))
+pub fn download(ending: Str, content_type: Str, body: [u8]) {
+  Files.download(Files.from_bytes(file_stem(workshop.icon.name) + ending, content_type, body))
 }

@@ -7,6 +7,19 @@ figure svg { display: block; width: 100%; border-radius: var(--radius); backgrou
 path { stroke: var(--mount); stroke-width: 1.5; vector-effect: non-scaling-stroke }
 figcaption { margin-top: 0.5rem; text-align: center }
 
+.mount {
+  display: flex;
+  flex-wrap: wrap;
+  place-content: center;
+  align-items: center;
+  gap: 1rem;
+  min-height: 18rem;
+  border-radius: var(--radius);
+  background: var(--mount);
+}
+
+p { margin: 0; overflow-wrap: anywhere }
+
 footer { display: flex; flex-wrap: wrap; justify-content: end; gap: 0.5rem }
 
 @media (width < 48rem) {

@@ -2,69 +2,119 @@ import icons { Icon }
 import extra/code_view
 import widgets/dialog
 import widgets/tabs
+import ../rules/bitmap { Bitmap, Zoom, zooms }
 import ../rules/grid { Side, clear }
 import ../rules/icon_file { file_stem }
+import ../rules/png_file
 import ../rules/svg { Markup }
 import ../state/filing
 import ../state/shown { Version }
 import ../state/workshop
 import ./dialog_title { DialogTitle }
+import ./picture { Picture }
 
+table Format | label: Str | title: Str {
+  svg | "SVG" | "Export as vector rectangles"
+  png | "PNG" | "Export as pixels"
+}
+
+var format = Format.svg
 var markup = Markup.rects
+var zoom: Zoom = 1
+
+fn file_name(ending: Str) -> Text { file_stem(workshop.icon.name) + ending }
 
 fn svg_text(version: Version) -> Text { svg.document(version.grid, shown.icon.palette, @markup) }
 
-fn file_ending(version: Version) -> Text { "-{version.side}.svg" }
+fn svg_ending(version: Version) -> Text { "-{version.side}.svg" }
+
+fn png_ending(version: Version) -> Text {
+  if @zoom == 1 { "-{version.side}.png" } else { "-{version.side}@{@zoom}x.png" }
+}
 
 fn download(version: Version) {
-  filing.download(file_ending(version), "image/svg+xml", svg_text(version))
+  if @format == :png {
+    picture = Bitmap.of(version.grid, shown.icon.palette, @zoom)
+    filing.download(png_ending(version), "image/png", png_file.encode(picture))
+  } else {
+    filing.download(svg_ending(version), "image/svg+xml", svg_text(version))
+  }
 }
 
 pub view ExportDialog(on.close) {
   var chosen: Side = workshop.side
-  live version: Version = shown.versions.first_where(it => it.side == @chosen) else shown.current
-  live text = svg_text(@version)
 
   <dialog.Dialog class="roomy" aria-label="Export" on.close={on.close()}>
-    <DialogTitle title="Export as vector rectangles" on.close={on.close()}/>
-    <tabs.Tabs
-      id="exports"
-      aria-label="Size to export"
-      items={workshop.icon.sides()}
-      selected={@version.side}
-      on.select={@chosen = value}
-    >
-      view label(side) { "{side} × {side}" }
-    </tabs.Tabs>
-    <tabs.Panel id="exports" class="halves">
-      <Cuts version={@version} bytes={@text.size}/>
-      <div class="source">
-        <div class="segmented" role="group" aria-label="Markup">
-          for choice in Markup.all {
-            <button class="small" aria-pressed={@markup == choice} on.click={@markup = choice}>
-              {choice.label}
-            </button>
-          }
-        </div>
-        <code_view.Code
-          text={@text}
-          language="xml"
-          title={file_stem(workshop.icon.name) + file_ending(@version)}
-          line_numbers={false}
-          wrap={true}
-        />
-      </div>
-    </tabs.Panel>
-    <footer>
-      <button on.click={for each in shown.versions { download(each) }}>
-        "Download every size"
-      </button>
-      <button class="primary" autofocus on.click={download(@version)}>
-        <Icon name={icons.download}/>
-        "Download {@version.side} px"
-      </button>
-    </footer>
+    <DialogTitle title={@format.title} on.close={on.close()}/>
+    <div class="segmented formats" role="group" aria-label="Format">
+      for choice in Format.all {
+        <button aria-pressed={@format == choice} on.click={@format = choice}>{choice.label}</button>
+      }
+    </div>
+    <OneSize chosen={edit @chosen}/>
   </dialog.Dialog>
+}
+
+view OneSize(edit chosen: Side) {
+  live version: Version = shown.versions.first_where(it => it.side == @chosen) else shown.current
+
+  <tabs.Tabs
+    id="exports"
+    aria-label="Size to export"
+    items={workshop.icon.sides()}
+    selected={@version.side}
+    on.select={@chosen = value}
+  >
+    view label(side) { "{side} × {side}" }
+  </tabs.Tabs>
+  <tabs.Panel id="exports" class="halves">
+    if @format == :png { <AsPng version={@version}/> } else { <AsSvg version={@version}/> }
+  </tabs.Panel>
+  <footer>
+    <button on.click={for each in shown.versions { download(each) }}>"Download every size"</button>
+    <button class="primary" autofocus on.click={download(@version)}>
+      <Icon name={icons.download}/>
+      "Download {@version.side} px"
+    </button>
+  </footer>
+}
+
+view AsPng(version: Version) {
+  length = version.side * @zoom
+
+  <div class="mount"><Picture version={version} width={length}/></div>
+  <div class="source">
+    <div class="segmented" role="group" aria-label="Scale">
+      for choice in zooms {
+        <button class="small" aria-pressed={@zoom == choice} on.click={@zoom = choice}>
+          "{choice}×"
+        </button>
+      }
+    </div>
+    <p><strong>{file_name(png_ending(version))}</strong> " is {length} pixels square."</p>
+  </div>
+}
+
+view AsSvg(version: Version) {
+  live text = svg_text(version)
+
+  <Cuts version={version} bytes={@text.size}/>
+  <div class="source">
+    <div class="segmented" role="group" aria-label="Markup">
+      for choice in Markup.all {
+        <button class="small" aria-pressed={@markup == choice} on.click={@markup = choice}>
+          {choice.label}
+        </button>
+      }
+    </div>
+    <code_view.Code
+      text={@text}
+      language="xml"
+      title={file_name(svg_ending(version))}
+      line_numbers={false}
+      wrap={true}
+    />
+  </div>
 }
 
 // The rectangles with gaps between them, to show how the icon was cut up.
