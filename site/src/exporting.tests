@@ -1,6 +1,7 @@
 import test_tabs { BrowserTab, css, open_tab }
 import ./driving { choose_size, drag, open_blank, red }
 import ./rules/bitmap { Bitmap }
+import ./rules/ico_file
 import ./rules/png_file
 import ./rules/samples { Sample }
 
@@ -94,4 +95,13 @@ test "every size is downloaded as a PNG, at the chosen scale" {
     expect files[index].name == "rocket-{side}@4x.png"
     expect png_file.decode(files[index].body) == Bitmap.of(rocket.version(side), rocket.palette, 4)
   }
+}
+
+test "case 7: the ICO is one file, which is named after the icon" {
+  tab = open_tab("/")
+  for label in ["Export", "PNG", "4×", "ICO", "Download ICO"] { tab.click(label) }
+
+  expect tab.texts(css("dialog p")) == ["rocket.ico holds every size: 48, 32, 24, 16 px."]
+  expect tab.downloads().map(file => file.name) == ["rocket.ico"]
+  expect tab.downloads()[0].body == ico_file.encode(Sample.rocket.icon())
 }

@@ -59,7 +59,7 @@ fn filled_by_path(commands: Str) -> List<Point> {
 }
 
 // Each coat of paint in a file of either markup, as its row, its column and its color.
-fn coats_in(file: Str) -> List<(Int, Int, Text)> {
+pub fn coats_in(file: Str) -> List<(Int, Int, Text)> {
   var fill = "", coats = List<(Int, Int, Text)>()
   for line in file.lines() {
     points: List<Point> = match line.split('"').list() {

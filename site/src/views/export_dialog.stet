@@ -4,6 +4,7 @@ import widgets/dialog
 import widgets/tabs
 import ../rules/bitmap { Bitmap, Zoom, zooms }
 import ../rules/grid { Side, clear }
+import ../rules/ico_file
 import ../rules/icon_file { file_stem }
 import ../rules/png_file
 import ../rules/svg { Markup }
@@ -16,6 +17,7 @@ import ./picture { Picture }
 table Format | label: Str | title: Str {
   svg | "SVG" | "Export as vector rectangles"
   png | "PNG" | "Export as pixels"
+  ico | "ICO" | "Export as a favicon"
 }
 
 var format = Format.svg
@@ -51,8 +53,24 @@ pub view ExportDialog(on.close) {
         <button aria-pressed={@format == choice} on.click={@format = choice}>{choice.label}</button>
       }
     </div>
-    <OneSize chosen={edit @chosen}/>
+    if @format == :ico { <EverySize/> } else { <OneSize chosen={edit @chosen}/> }
   </dialog.Dialog>
+}
+
+view EverySize() {
+  <div class="mount">
+    for version in shown.versions { <Picture version={version} width={version.side}/> }
+  </div>
+  <p>
+    <strong>{file_name(".ico")}</strong>
+    " holds every size: {shown.versions.map(it => "{it.side}").join(", ")} px."
+  </p>
+  <footer>
+    <button class="primary" on.click={filing.download(".ico", "image/x-icon", ico_file.encode(shown.icon))}>
+      <Icon name={icons.download}/>
+      "Download ICO"
+    </button>
+  </footer>
 }
 
 view OneSize(edit chosen: Side) {
