@@ -18,6 +18,12 @@ pub fn pixel_of(color: Rgb?) -> Rgba {
   rgba(solid.red, solid.green, solid.blue, 255)
 }
 
+// A pixel that's at least half opaque counts as solid, and any other as transparent.
+pub fn color_of(pixel: Rgba) -> Rgb? {
+  if u8.wrap(pixel) < 128 { return none }
+  Rgb { red: u8.wrap(pixel >> 24), green: u8.wrap(pixel >> 16), blue: u8.wrap(pixel >> 8) }
+}
+
 pub const max_length = 2048
 
 // A width or a height.
