@@ -2,7 +2,10 @@
 import colors { Color }
 import ./grid { Ink, clear }
 
-const max_colors = 24
+pub const max_colors = 24
+
+// The most colors that an import may bring a palette to.
+pub type Limit = Int where 1 <= it <= max_colors
 
 // A color with no transparency, so that a pixel is either opaque or clear.
 pub data Rgb { red: u8, green: u8, blue: u8 }
@@ -15,6 +18,13 @@ pub fn Rgb.parse(text: Str) -> Rgb? {
 }
 
 pub fn Rgb.hex(self) -> Text { "#{@red.hex(2)}{@green.hex(2)}{@blue.hex(2)}" }
+
+pub fn Rgb.number(self) -> Int { 0x10000 * Int(@red) + 0x100 * Int(@green) + @blue }
+
+pub fn Rgb.distance_to(self, other: Rgb) -> Int {
+  (red, green, blue) = (Int(@red) - other.red, Int(@green) - other.green, Int(@blue) - other.blue)
+  red * red + green * green + blue * blue
+}
 
 pub fn Rgb.css(self) -> Color { colors.rgb(@red, @green, @blue) }
 
@@ -40,6 +50,12 @@ pub fn Palette.starter() -> Palette {
   Palette { colors: found }
 }
 
+pub fn Palette.only(color: Rgb) -> Palette {
+  var found = Map<Ink, Rgb>()
+  found[1] = color
+  Palette { colors: found }
+}
+
 pub fn Palette.of(found: Map<Ink, Rgb>) -> Palette? {
   if found.is_empty() or not found.all((ink, _) => 1 <= ink <= max_colors) { return none }
   Palette { colors: found }
@@ -53,6 +69,14 @@ pub fn Palette.darkness(self, ink: Ink) -> Int {
   color = @colors.get(ink) else return -1
   255 - color.brightness()
 }
+
+// A tie goes to the lower hex number, and then to the first of the swatches that look alike.
+pub fn Palette.nearest(self, color: Rgb) -> Ink {
+  ranks = @colors.map((_, other) => (other.distance_to(color), other.number()))
+  @colors.key_at(ranks.find_min_by(it => it) else panic("a palette has a color"))
+}
+
+pub fn Palette.distance_to(self, color: Rgb) -> Int { @colors[@nearest(color)].distance_to(color) }
 
 // The ink that the next color will get, or none if the palette is full.
 pub fn Palette.free_ink(self) -> Ink? {

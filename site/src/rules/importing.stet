@@ -1,0 +1,53 @@
+// Turns a fitted picture's colors into a palette's.
+import ./fitting { Fitted }
+import ./grid { Grid, clear }
+import ./icon { Dab, Icon }
+import ./palette { Limit, Palette, Rgb }
+
+pub fn new_icon(name: Str, fitted: Fitted, limit: Limit) -> Icon {
+  counts = count_colors(fitted)
+  commonest =
+    counts.keys().max_by(it => (counts[it], -it.number())) else return Icon.blank(name, fitted.side)
+  colors = extended(Palette.only(commonest), counts, limit)
+  var made = Icon.blank(name, fitted.side, palette: colors)
+  made.apply(:paint(fitted.side, differences(fitted, made.large, colors)))
+  made
+}
+
+// How many of the picture's colors aren't in the palette.
+pub fn lost_colors(fitted: Fitted, palette: Palette) -> Int {
+  count_colors(fitted).count((color, _) => palette.distance_to(color) > 0)
+}
+
+// How many pixels have each color.
+fn count_colors(fitted: Fitted) -> Map<Rgb, Int> {
+  var counts = Map<Rgb, Int>()
+  for pixel in fitted.pixels {
+    if pixel.color is some(color) { counts.increment(color) }
+  }
+
+  counts
+}
+
+// Each color that's added is the one that would be missed most.
+fn extended(palette: Palette, counts: Map<Rgb, Int>, limit: Limit) -> Palette {
+  var grown = copy palette
+  while grown.colors.size < limit {
+    next = counts.keys().max_by(it => (counts[it] * grown.distance_to(it), -it.number())) else break
+    if grown.distance_to(next) == 0 { break }
+    grown.set(grown.free_ink() else panic("a palette that's under a limit isn't full"), next)
+  }
+
+  grown
+}
+
+// A pixel that already looks right is left alone, so it keeps its swatch, and stays derived if it
+// is.
+fn differences(fitted: Fitted, canvas: Grid, palette: Palette) -> List<Dab> {
+  fitted.pixels
+    .map(it => Dab {
+      point: it.point,
+      ink: it.color.map(color => palette.nearest(color)) else clear,
+    })
+    .filter(dab => palette.colors.get(dab.ink) != palette.colors.get(canvas.at(dab.point)))
+}

@@ -1,0 +1,108 @@
+import random
+import ./bitmap { Bitmap, rgba }
+import ./fitting { fit }
+import ./grid { Point, Side }
+import ./pictures { flag, halves, nearly_white, solid }
+import ./shapes { block }
+
+fn hexes(made: Icon) -> List<Text> { made.palette.colors.map((_, color) => color.hex()) }
+
+// Each pixel's color, in reading order. A transparent one has "".
+fn looks(made: Icon, side: Side) -> List<Text> {
+  version = made.version(side)
+  version.points().map(point => made.palette.colors.get(version.at(point))?.hex() else "")
+}
+
+fn points_in(made: Icon, hex: Str) -> List<Point> {
+  made.large.points().filter(point => made.palette.colors.get(made.large.at(point))?.hex() == hex)
+}
+
+test "case 1: a small picture is centered, in just its own colors" {
+  made = new_icon("flag", fit(flag(), 32), 24)
+  expect hexes(made) == ["#008080", "#ffcc00"]
+  expect points_in(made, "#008080") == block(Point(5, 11), Point(18, 20))
+  expect points_in(made, "#ffcc00") == block(Point(19, 11), Point(25, 20))
+}
+
+test "case 2: a large one is shrunk, and a tie for the commonest color goes to the lower" {
+  made = new_icon("", fit(halves(), 64), 24)
+  expect hexes(made) == ["#0000ff", "#ff0000"]
+  expect points_in(made, "#ff0000") == block(Point(0, 16), Point(31, 47))
+  expect points_in(made, "#0000ff") == block(Point(32, 16), Point(63, 47))
+}
+
+test "case 2: a line near each edge is kept" {
+  ruled = Bitmap(64, 64, (x, _) => if x is 1 | 62 { 0x000000ff } else { 0xffffffff })
+  made = new_icon("", fit(ruled, 32), 24)
+  expect points_in(made, "#ffffff") == block(Point(1, 0), Point(30, 31))
+  expect points_in(made, "#000000").size == 64
+}
+
+test "case 3: a few pixels of a far color come before many of a near one" {
+  (limit, expected) = each(
+    (24, "636 #ffffff, 4 #ff0000, 384 #f8f8f8"),
+    (2, "1020 #ffffff, 4 #ff0000"),
+    (1, "1024 #ffffff"),
+  )
+  fitted = fit(nearly_white(), 32)
+  made = new_icon("", fitted, limit)
+  expect hexes(made).map(hex => "{points_in(made, hex).size} {hex}").join(", ") == expected
+  expect lost_colors(fitted, made.palette) == 3 - hexes(made).size
+}
+
+test "a picture with nothing opaque gets the usual palette" {
+  expect new_icon("a", fit(solid(9, 9, 0xff00007f), 32), each(1, 24)) == Icon.blank("a", 32)
+}
+
+test "a color that shrinking has skipped isn't counted" {
+  ruled = Bitmap(64, 64, (x, _) => if x == 0 { 0x000000ff } else { 0xffffffff })
+  expect hexes(new_icon("", fit(ruled, 32), 24)) == ["#ffffff"]
+}
+
+// A plain model of the ticket's rules for colors, which works on their hex numbers.
+
+fn apart(one: Str, other: Str) -> Int {
+  [1, 3, 5].sum(at => (channel(one, at) - channel(other, at)).pow(2))
+}
+
+fn channel(hex: Str, at: Int) -> Int {
+  Int(hex[at..at + 2].parse_digits(16) else panic("not a color"))
+}
+
+fn model_nearest(swatches: [Text], hex: Str) -> Text {
+  if hex == "" { "" } else { swatches.map(it => (apart(it, hex), copy it)).sorted()[0].1 }
+}
+
+// A new icon starts with no swatches.
+fn model_swatches(start: [Text], pixels: [Text], limit: Int) -> List<Text> {
+  var swatches = start.list()
+  groups = pixels.filter(it => it != "").group_by(it => copy it)
+  loop {
+    missing = groups.keys().filter(it => not swatches.has(it))
+    if missing.is_empty() or swatches.size >= limit { return swatches }
+    ranked = missing.map(it => {
+      distance = if swatches.is_empty() { 1 } else { apart(it, model_nearest(swatches, it)) }
+      (-groups[it].size * distance, copy it)
+    })
+
+    swatches.push(ranked.sorted()[0].1)
+  }
+}
+
+// The 27 colors are evenly spaced, so there are many ties.
+fn confetti(seed: u32) -> Bitmap {
+  var dice = random.new(seed)
+  levels = List.filled_by(4 * 64, _ => u8(100 * dice.below(3)))
+  pixels = levels.chunks(4).map(it => rgba(it[0], it[1], it[2], it[3] + 55))
+  Bitmap(1 + dice.below(8), 8, (x, y) => pixels[8 * y + x])
+}
+
+fn hexes_in(fitted: Fitted) -> List<Text> { fitted.pixels.map(it => it.color?.hex() else "") }
+
+test "a new icon has the model's palette and pixels" (seed: u32, limit: Limit) {
+  fitted = fit(confetti(seed), 32)
+  made = new_icon("", fitted, limit)
+  swatches = model_swatches([], hexes_in(fitted), limit)
+  expect hexes(made) == if swatches.is_empty() { hexes(Icon.blank("", 32)) } else { copy swatches }
+  expect looks(made, 32) == hexes_in(fitted).map(it => model_nearest(swatches, it))
+}

@@ -1,0 +1,17 @@
+// The pictures in the cases of the ticket for importing.
+import ./bitmap { Bitmap, Length, Rgba }
+
+pub fn solid(width: Length, height: Length, pixel: Rgba) -> Bitmap {
+  Bitmap(width, height, (_, _) => pixel)
+}
+
+pub fn flag() -> Bitmap { Bitmap(21, 10, (x, _) => if x < 14 { 0x008080ff } else { 0xffcc00ff }) }
+
+pub fn halves() -> Bitmap { Bitmap(200, 100, (x, _) => if x < 100 { 0xff0000ff } else { 0x0000ffff }) }
+
+// 4 red pixels, 636 white ones and 384 that are nearly white.
+pub fn nearly_white() -> Bitmap {
+  Bitmap(32, 32, (x, y) => {
+    if y >= 20 { 0xf8f8f8ff } else if y == 0 and x < 4 { 0xff0000ff } else { 0xffffffff }
+  })
+}
