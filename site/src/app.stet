@@ -3,6 +3,7 @@ import widgets/toasts
 import widgets/tooltips
 import ./rules/flaws
 import ./rules/icon { Icon }
+import ./rules/importing
 import ./rules/palette { Palette }
 import ./rules/stroke { Stroke }
 import ./state/filing
@@ -43,6 +44,7 @@ claim before workshop.save_as_step(next) {
 claim before workshop.apply(change) {
   match change {
     :paint(_, _) => Stroke.change returned change or flaws.mending returned change
+    :paint_with(_, _, _) => importing.change returned change
     :release(_, _) => Stroke.change returned change or Icon.full_release returned change
     :set_color(ink, _) =>
       Palette.free_ink returned some(ink) or mixing.end_trial returned some(change)

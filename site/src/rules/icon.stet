@@ -18,9 +18,11 @@ pub data Spot { side: Side, point: Point }
 
 pub data Dab { point: Point, ink: Ink }
 
-// Everything that can be done to an icon. Painting a smaller size retouches it.
+// Everything that can be done to an icon. Painting a smaller size retouches it. An import paints
+// with a palette that may have more colors.
 pub type Change =
   | paint(side: Side, dabs: List<Dab>)
+  | paint_with(side: Side, dabs: List<Dab>, palette: Palette)
   | release(side: Side, points: List<Point>)
   | set_color(ink: Ink, color: Rgb)
   | remove_color(ink: Ink)
@@ -105,7 +107,7 @@ pub fn Icon.uses(self, ink: Ink) -> Bool {
 // Whether the change is a stroke on this very pixel of this very size.
 spec fn aims_at(change: Change, spot: Spot, large_side: Side) -> Bool {
   match change {
-    :paint(side, dabs) =>
+    :paint(side, dabs) | :paint_with(side, dabs, _) =>
       side != large_side and side == spot.side and dabs.any(it => it.point == spot.point)
     :release(side, points) => side == spot.side and points.has(spot.point)
     else => false
@@ -189,11 +191,18 @@ pub fn Icon.apply(edit self, change: Change) {
   }
 
   // Work on a small size never harms the large one.
-  claim @large == old @large or (change is :paint(side, _) and side == @large.side)
+  claim @large == old @large
+    or (change is :paint(side, _) | :paint_with(side, _, _) and side == @large.side)
   claim @large.side == old @large.side
 
   // Drawing never changes a color, so a retouch keeps its look as well as its ink.
-  claim identical(@palette, old @palette) or change is :set_color(_, _) | :remove_color(_)
+  claim identical(@palette, old @palette)
+    or change is :set_color(_, _) | :remove_color(_) | :paint_with(_, _, _)
+
+  // An import may add colors, but never changes or removes one.
+  claim if change is :paint_with(_, _, _) {
+    every ink, color in (old @palette).colors { @palette.colors.get(ink) == color }
+  }
 
   // A change to one color leaves the others as they were.
   claim if change is :set_color(ink, _) | :remove_color(ink) {
@@ -211,6 +220,10 @@ pub fn Icon.apply(edit self, change: Change) {
   match change {
     :paint(side, dabs) if side == @large.side => @paint_large(dabs)
     :paint(side, dabs) => if @sides().has(side) { @retouch(side, dabs) }
+    :paint_with(side, dabs, wider) => if @sides().has(side) and wider.includes(@palette) {
+      @palette = wider
+      if side == @large.side { @paint_large(dabs) } else { @retouch(side, dabs) }
+    }
     :release(side, points) =>
       @retouches.retain((spot, _) => { spot.side != side or not points.has(spot.point) })
     :set_color(ink, color) => @palette.set(ink, color)

@@ -1,17 +1,21 @@
-// Turns a fitted picture's colors into a palette's.
+// Brings a fitted picture into an icon, in a palette's colors.
 import ./fitting { Fitted }
 import ./grid { Grid, clear }
-import ./icon { Dab, Icon }
+import ./icon { Change, Dab, Icon }
 import ./palette { Limit, Palette, Rgb }
 
 pub fn new_icon(name: Str, fitted: Fitted, limit: Limit) -> Icon {
   counts = count_colors(fitted)
   commonest =
     counts.keys().max_by(it => (counts[it], -it.number())) else return Icon.blank(name, fitted.side)
-  colors = extended(Palette.only(commonest), counts, limit)
-  var made = Icon.blank(name, fitted.side, palette: colors)
-  made.apply(:paint(fitted.side, differences(fitted, made.large, colors)))
-  made
+  blank = Icon.blank(name, fitted.side, palette: Palette.only(commonest))
+  blank.after(change(blank, fitted, limit))
+}
+
+// The change that puts the picture in the icon's size that it was fitted to.
+pub fn change(icon: Icon, fitted: Fitted, limit: Limit) -> Change {
+  colors = extended(icon.palette, count_colors(fitted), limit)
+  :paint_with(fitted.side, differences(fitted, icon.version(fitted.side), colors), colors)
 }
 
 // How many of the picture's colors aren't in the palette.

@@ -1,9 +1,12 @@
 import random
-import ./bitmap { Bitmap, rgba }
+import ./bitmap { Bitmap, rgba, zooms }
 import ./fitting { fit }
 import ./grid { Point, Side }
-import ./pictures { flag, halves, nearly_white, solid }
+import ./pictures { edited_rocket, flag, halves, nearly_white, solid }
+import ./png_file
+import ./samples { Sample }
 import ./shapes { block }
+import ./sketches { scribbles }
 
 fn hexes(made: Icon) -> List<Text> { made.palette.colors.map((_, color) => color.hex()) }
 
@@ -59,6 +62,50 @@ test "a color that shrinking has skipped isn't counted" {
   expect hexes(new_icon("", fit(ruled, 32), 24)) == ["#ffffff"]
 }
 
+fn imported(into: Icon, picture: Bitmap, side: Side, limit: Limit = 24) -> Icon {
+  into.after(change(into, fit(picture, side), limit))
+}
+
+test "case 4: the original is replaced, and the retouches stay" {
+  (limit, green, colors) = each((24, "#40c060", 13), (12, "#4cb868", 12))
+  rocket = Sample.rocket.icon()
+  made = imported(rocket, solid(48, 48, 0x40c060ff), 48, limit: limit)
+  expect hexes(made) == (hexes(rocket) + ["#40c060"])[..colors]
+  for side in [48, 32, 24] { expect looks(made, side).all(it => it == green) }
+
+  expect looks(made, 16).count(it => it == green) == 224 and made.retouches == rocket.retouches
+}
+
+test "the margins and transparent pixels replace the original's too" {
+  made = imported(Sample.rocket.icon(), Bitmap(2, 1, (x, _) => u32(255 * x)), 48)
+  expect made.large.points().filter(it => made.large.at(it) != clear) == [Point(24, 23)]
+}
+
+test "case 5: only the pixels that were edited elsewhere become retouches" {
+  rocket = Sample.rocket.icon()
+  made = imported(rocket, edited_rocket(), 16)
+  expect Bitmap.of(made.version(16), made.palette, 1) == edited_rocket()
+  expect made.retouched(16).size == 34 and made.palette.colors.size == 13
+  for side in [48, 32, 24] { expect made.version(side) == rocket.version(side) }
+
+  expect looks(made.after(some(:release(16, [Point(7, 0)]))), 16)[7] == "#1f1b33"
+}
+
+test "case 6: of two like swatches, a pixel keeps its own, or gets the first in the palette" {
+  purple = Rgb { red: 0x9b, green: 0x6b, blue: 0xf0 }
+  var made = Icon.blank("", 32)
+  made.apply(:remove_color(3))
+  for x, ink in [u8(13), 3] {
+    made.apply(:set_color(ink, purple))
+    made.apply(:paint(32, [Dab { point: Point(x, 0), ink }]))
+  }
+
+  var picture = Bitmap.of(made.large, made.palette, 1)
+  expect imported(made, picture, 32) == made
+  picture.set(2, 0, 0x9b6bf0ff)
+  expect imported(made, picture, 32).large.drawing()[0].starts_with("d3d.")
+}
+
 // A plain model of the ticket's rules for colors, which works on their hex numbers.
 
 fn apart(one: Str, other: Str) -> Int {
@@ -105,4 +152,53 @@ test "a new icon has the model's palette and pixels" (seed: u32, limit: Limit) {
   swatches = model_swatches([], hexes_in(fitted), limit)
   expect hexes(made) == if swatches.is_empty() { hexes(Icon.blank("", 32)) } else { copy swatches }
   expect looks(made, 32) == hexes_in(fitted).map(it => model_nearest(swatches, it))
+}
+
+// An icon that has retouches at each smaller size, and often has swatches that look alike.
+fn worked_on(seed: u32) -> Icon {
+  var dice = random.new(seed), made = Icon.blank("", icon.large_sides[seed % 3])
+  for ink in 1..=4 {
+    made.apply(:set_color(u8(ink), Rgb { red: u8(100 * dice.below(3)), green: 0, blue: 100 }))
+  }
+
+  made.apply(icon.repaint(scribbles(made.large.side, seed)))
+  for side in made.sides()[1..] {
+    points = Grid.blank(side).points().filter(_ => dice.chance(0.2))
+    made.apply(:paint(side, points.map(point => Dab { point, ink: u8(dice.below(5)) })))
+  }
+
+  made
+}
+
+test "so does any size of this icon, and nothing else changes" (seed: u32, limit: Limit, nth: u8) {
+  was = worked_on(seed)
+  side = was.sides()[nth % was.sides().size]
+  now = imported(was, confetti(seed), side, limit: limit)
+  pixels = hexes_in(fit(confetti(seed), side))
+  swatches = model_swatches(hexes(was), pixels, limit)
+  (before, after) = (looks(was, side), looks(now, side))
+  expect hexes(now) == swatches and after == pixels.map(it => model_nearest(swatches, it))
+
+  var large = was.large, retouches = was.retouches
+  for at, point in Grid.blank(side).points() {
+    if after[at] == before[at] { continue }
+    ink = swatches.find(after[at]).map(place => now.palette.colors.key_at(place)) else clear
+    if side == large.side {
+      large.set(point, ink)
+    } else {
+      retouches[icon.Spot { side, point }] = ink
+    }
+  }
+
+  expect now.large == large and now.retouches == retouches
+}
+
+test "a size's own PNG changes nothing, at any scale" (seed: u32, limit: Limit, nth: u8) {
+  set_time_limit(120s)
+  made = worked_on(seed)
+  side = made.sides()[nth % made.sides().size]
+  for zoom in zooms {
+    file = png_file.encode(Bitmap.of(made.version(side), made.palette, zoom))
+    expect imported(made, png_file.decode(file), side, limit: limit) == made
+  }
 }

@@ -99,6 +99,11 @@ pub spec fn differ_only_in(ink: Ink, was: Palette, now: Palette) -> Bool {
   }
 }
 
+// Whether this has each of the other's colors, under the same ink.
+pub fn Palette.includes(self, other: Palette) -> Bool {
+  other.colors.all((ink, color) => @colors.get(ink) == color)
+}
+
 // Adds a color, or changes the one that has this ink.
 pub fn Palette.set(edit self, ink: Ink, color: Rgb) {
   claim if is_color(ink) { @colors.get(ink) == color }

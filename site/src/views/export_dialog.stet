@@ -15,9 +15,9 @@ import ./dialog_title { DialogTitle }
 import ./picture { Picture }
 
 table Format | label: Str | title: Str {
-  svg | "SVG" | "Export as vector rectangles"
-  png | "PNG" | "Export as pixels"
-  ico | "ICO" | "Export as a favicon"
+  svg        | "SVG"      | "Export as vector rectangles"
+  png        | "PNG"      | "Export as pixels"
+  ico        | "ICO"      | "Export as a favicon"
 }
 
 var format = Format.svg
@@ -66,7 +66,10 @@ view EverySize() {
     " holds every size: {shown.versions.map(it => "{it.side}").join(", ")} px."
   </p>
   <footer>
-    <button class="primary" on.click={filing.download(".ico", "image/x-icon", ico_file.encode(shown.icon))}>
+    <button
+      class="primary"
+      on.click={filing.download(".ico", "image/x-icon", ico_file.encode(shown.icon))}
+    >
       <Icon name={icons.download}/>
       "Download ICO"
     </button>
@@ -89,7 +92,9 @@ view OneSize(edit chosen: Side) {
     if @format == :png { <AsPng version={@version}/> } else { <AsSvg version={@version}/> }
   </tabs.Panel>
   <footer>
-    <button on.click={for each in shown.versions { download(each) }}>"Download every size"</button>
+    <button on.click={for each in shown.versions { download(each) }}>
+      "Download every size"
+    </button>
     <button class="primary" autofocus on.click={download(@version)}>
       <Icon name={icons.download}/>
       "Download {@version.side} px"
