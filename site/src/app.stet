@@ -8,6 +8,7 @@ import ./rules/palette { Palette }
 import ./rules/stroke { Stroke }
 import ./state/filing
 import ./state/gesture
+import ./state/intake
 import ./state/mixing
 import ./state/overlay
 import ./state/review
@@ -18,6 +19,7 @@ import ./views/compare_dialog { CompareDialog }
 import ./views/export_dialog { ExportDialog }
 import ./views/flaw_list { FlawList }
 import ./views/help_dialog { HelpDialog }
+import ./views/import_dialog { ImportDialog }
 import ./views/previews { Previews }
 import ./views/retouch_bar { RetouchBar }
 import ./views/stage { Stage }
@@ -95,6 +97,7 @@ view Page() {
       some(:help) => <HelpDialog on.close={overlay.close()}/>
       none => {}
     }
+    if intake.offer is some(offer) { <ImportDialog key={offer.id} offer={offer}/> }
     <dialog.ConfirmDialog/>
     <toasts.ToastList/>
     <tooltips.Tooltips/>

@@ -3,7 +3,7 @@ import ./driving { black, choose_size, drag, open_blank, painted }
 
 with test_tabs
 
-const file_field = css("input[type=file]")
+const file_field = css("input[accept='.json']")
 
 test "the drawing, the retouches and the name outlast a reload" {
   tab = open_blank()

@@ -1,8 +1,20 @@
 // Brings a fitted picture into an icon, in a palette's colors.
+import ./bitmap { Bitmap }
 import ./fitting { Fitted }
-import ./grid { Grid, clear }
-import ./icon { Change, Dab, Icon }
+import ./grid { Grid, Side, clear, max_side }
+import ./icon { Change, Dab, Icon, large_sides }
 import ./palette { Limit, Palette, Rgb }
+
+// "flag.png" gives "flag".
+pub fn icon_name(file_name: Str) -> Text {
+  (stem, ending) = file_name.cut_last('.')
+  if ending?.lower_ascii() == "png" { stem } else { file_name }
+}
+
+// The size that a new icon is offered at.
+pub fn first_side(picture: Bitmap) -> Side {
+  large_sides.first_where(side => max(picture.width, picture.height) <= side) else max_side
+}
 
 pub fn new_icon(name: Str, fitted: Fitted, limit: Limit) -> Icon {
   counts = count_colors(fitted)

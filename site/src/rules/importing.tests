@@ -20,6 +20,21 @@ fn points_in(made: Icon, hex: Str) -> List<Point> {
   made.large.points().filter(point => made.palette.colors.get(made.large.at(point))?.hex() == hex)
 }
 
+test icon_name {
+  "flag.png"       => "flag"
+  "My logo.v2.PNG" => "My logo.v2"
+  "logo.v2"        => "logo.v2"
+  "png"            => "png"
+}
+
+test first_side {
+  solid(32, 32, 0) => 32
+  solid(1, 33, 0)  => 48
+  solid(48, 1, 0)  => 48
+  solid(49, 1, 0)  => 64
+  solid(65, 1, 0)  => 64
+}
+
 test "case 1: a small picture is centered, in just its own colors" {
   made = new_icon("flag", fit(flag(), 32), 24)
   expect hexes(made) == ["#008080", "#ffcc00"]

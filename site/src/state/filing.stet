@@ -10,16 +10,21 @@ import ./workshop
 // The fullest icon takes under a fifth of this.
 const max_file_bytes = 1_000_000
 
-// Undo doesn't outlast a reload, so this asks before it replaces anyone's work.
 pub action start_from(other: Icon) {
   skip if running
 
+  _ = await replace_icon(other)
+}
+
+// Undo doesn't outlast a reload, so this asks before it replaces anyone's work. It returns false if
+// the answer is no.
+pub fn replace_icon(other: Icon) -> Bool {
   _ = workshop.catch_up()
-  if is_untouched(workshop.icon) { return workshop.open(other) }
   detail = "The browser keeps one icon. To keep this one too, cancel and save it as a file first."
-  if await dialog.confirm("Replace this icon?", detail: detail, accept: "Replace") {
-    workshop.open(other)
-  }
+  may_replace = is_untouched(workshop.icon)
+    or await dialog.confirm("Replace this icon?", detail: detail, accept: "Replace")
+  if may_replace { workshop.open(other) }
+  may_replace
 }
 
 fn is_untouched(icon: Icon) -> Bool {

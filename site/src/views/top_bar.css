@@ -23,6 +23,7 @@ h1 img { width: 32px; height: 32px }
 .name:not(:hover, :focus) { border-color: var(--border) }
 
 .actions { display: flex; gap: 0.25rem; margin-inline-start: auto }
+.transfers { display: flex; gap: inherit }
 
 @media (width < 48rem) {
   .top-bar { gap: 0.25rem; padding-inline: 0.5rem }
@@ -32,6 +33,6 @@ h1 img { width: 32px; height: 32px }
 
 @media (width < 32rem) {
   .top-bar { flex-wrap: wrap }
-  h1, .name { order: -1 }
-  .name { flex-basis: calc(100% - 32px - 0.25rem) }
+  h1, .name, .transfers { order: -1 }
+  .name { flex: 1 1 calc(100% - 14rem) }
 }

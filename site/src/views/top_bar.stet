@@ -4,6 +4,7 @@ import widgets/menus
 import ../rules/icon { large_sides }
 import ../rules/samples { Sample }
 import ../state/filing
+import ../state/intake
 import ../state/overlay
 import ../state/workshop
 import ./commands
@@ -53,6 +54,15 @@ pub view TopBar() {
       <button class="ghost icon" aria-label="Help" data-tip="Help" on.click={overlay.show(:help)}>
         <Icon name={icons.circle_question_mark}/>
       </button>
+    </div>
+    <div class="transfers">
+      <uploads.FileButton
+        accept=".png,image/png"
+        multiple={false}
+        on.files={for file in value { intake.open_file(file) }}
+      >
+        "Import"
+      </uploads.FileButton>
       <button class="primary" on.click={overlay.show(:export)}>"Export"</button>
     </div>
   </header>
