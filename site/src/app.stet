@@ -54,13 +54,14 @@ claim before workshop.apply(change) {
   }
 }
 
-// A step that depends on the icon is worked out after reading any other tab's work. For a stroke or
-// a new color that's only tested, since the page also calls their rules as it draws.
+// A step that depends on the icon is worked out after reading any other tab's work. For a stroke,
+// an import or a new color that's only tested, since the page also calls their rules as it draws.
 claim before flaws.mending(_, _) { workshop.catch_up returned true }
 claim before filing.is_untouched(_) { workshop.catch_up called }
 
 claim never uses workshop.apply except [
   gesture.finish,
+  intake.bring_in,
   review.mend,
   workshop.release_all,
   workshop.rename,
@@ -77,6 +78,7 @@ claim before workshop.redo_step() { mixing.keep_trial called }
 claim never uses gesture.finish except [Board]
 claim never uses flaws.mending except [FlawList]
 claim never uses Icon.full_release except [RetouchBar]
+claim never uses intake.bring_in except [ImportDialog]
 claim never uses mixing.try_color except [Swatches]
 
 view Page() {

@@ -2,10 +2,12 @@
 import json
 import random
 import test_tabs { BrowserTab, css, open_blank_tab }
-import ./driving { board, choose_size }
+import ./driving { accept_import, board, choose_png, choose_size }
 import ./rules/grid { Point, Side }
 import ./rules/icon { Dab, Icon }
 import ./rules/palette { Rgb }
+import ./rules/pictures { solid }
+import ./rules/png_file
 import ./rules/samples { Sample }
 import ./rules/stroke { Tool }
 import ./views/tool_labels { label_of }
@@ -133,4 +135,40 @@ test "but Release all leaves a retouch that this tab hadn't shown" {
   choose_size(tab, 16)
   tab.click("Release all")
   expect saved_by(tab).retouched(16) == [Point(9, 9)]
+}
+
+fn aim_red_square_at_original(tab: BrowserTab) {
+  choose_png(tab, "red.png", png_file.encode(solid(32, 32, 0xff0000ff)))
+  tab.click("Original")
+}
+
+test "an import keeps a color and a retouch that were saved while its dialog was open" {
+  tab = open_behind(blank, blank)
+  aim_red_square_at_original(tab)
+  tab.store(:local, "icon", json.encode(with_teal_dot(16)), is_heard: each(false, true))
+  tab.click(accept_import)
+  saved = saved_by(tab)
+  expect saved.palette.colors[13] == teal and saved.retouches == with_teal_dot(16).retouches
+  expect saved.palette.colors[14].hex() == "#ff0000" and saved.large.at(Point(0, 0)) == 14
+}
+
+test "an import as a new icon asks before it replaces work that this tab hadn't heard of" {
+  tab = open_behind(blank, with_teal_dot(32))
+  choose_png(tab, "red.png", png_file.encode(solid(1, 1, 0xff0000ff)))
+  tab.click(accept_import)
+  expect saved_by(tab) == with_teal_dot(32) and tab.is_visible("Replace this icon?")
+}
+
+test "an import that's meant for the original doesn't retouch a larger icon that has replaced it" {
+  tab = open_behind(blank, blank)
+  aim_red_square_at_original(tab)
+  is_heard = each(false, true)
+  tab.store(:local, "icon", json.encode(Sample.rocket.icon()), is_heard: is_heard)
+  if not is_heard {
+    tab.click(accept_import)
+    expect tab.is_visible("Another tab has replaced the icon, so choose again.")
+  }
+
+  expect saved_by(tab) == Sample.rocket.icon()
+  expect tab.texts(css("dialog [aria-pressed=true]")) == ["32 × 32"]
 }

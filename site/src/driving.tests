@@ -51,3 +51,10 @@ pub const white = "#ffffff"
 pub const red = "#ef4b57"
 pub const yellow = "#ffdc5e"
 pub const blue = "#3577d9"
+
+pub const accept_import = css("dialog[aria-label=Import] .primary")
+
+pub fn choose_png(tab: BrowserTab, name: Str, body: [u8]) {
+  tab.add_file(name, "image/png", body)
+  tab.type(css("input[accept*=png]"), name)
+}

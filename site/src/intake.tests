@@ -1,21 +1,14 @@
 import test_tabs { BrowserTab, css, open_tab }
-import ./driving { painted }
+import ./driving { accept_import, black, choose_png, choose_size, painted, white }
 import ./rules/bitmap { Bitmap }
-import ./rules/pictures { flag, halves, nearly_white, solid }
+import ./rules/pictures { edited_rocket, flag, halves, nearly_white, solid }
 import ./rules/png_file
 
 with test_tabs
 
-const accept = css("dialog[aria-label=Import] .primary")
-
-fn choose_file(tab: BrowserTab, name: Str, body: [u8]) {
-  tab.add_file(name, "image/png", body)
-  tab.type(css("input[accept*=png]"), name)
-}
-
 fn open_with(picture: Bitmap, name: Str = "a.png") -> BrowserTab {
   tab = open_tab("/")
-  choose_file(tab, name, png_file.encode(picture))
+  choose_png(tab, name, png_file.encode(picture))
   tab
 }
 
@@ -39,7 +32,7 @@ test "case 1: a picture is previewed, and then becomes a new icon in one step" {
   expect findings(tab) == ["It fits without shrinking.", "Every color was kept."]
   expect tab.stored(:local, "icon") is none
 
-  tab.click(accept)
+  tab.click(accept_import)
   expect tab.value("Name") == "flag" and swatch_count(tab) == 2
   expect extent(tab, "#008080") == "5,11 to 18,20: 140"
   expect extent(tab, "#ffcc00") == "19,11 to 25,20: 70"
@@ -51,7 +44,7 @@ test "case 2: a large picture starts at 64 px, and another size can be picked" {
   tab = open_with(halves())
   expect findings(tab)[0] == "It was shrunk to 64 × 32, which can lose fine lines."
   tab.click("32 × 32")
-  tab.click(accept)
+  tab.click(accept_import)
   expect extent(tab, "#0000ff") == "16,8 to 31,23: 256"
 }
 
@@ -60,7 +53,7 @@ test "case 3: a lower limit loses colors, and the dialog says so" {
   expect tab.value("Most colors") == "24"
   tab.type("Most colors", "2")
   expect findings(tab)[1] == "Colors were lost: 1 became the nearest in the palette."
-  tab.click(accept)
+  tab.click(accept_import)
   expect extent(tab, "#ffffff") == "4,0 to 31,31: 1020" and swatch_count(tab) == 2
 }
 
@@ -68,13 +61,70 @@ test "a new icon only replaces work after asking, and a no leaves the dialog ope
   tab = open_tab("/")
   tab.click("Add a color")
   work = tab.stored(:local, "icon")
-  choose_file(tab, "flag.png", png_file.encode(flag()))
-  tab.click(accept)
+  choose_png(tab, "flag.png", png_file.encode(flag()))
+  tab.click(accept_import)
   tab.click(css("dialog.confirm button", text: "Cancel"))
   expect tab.stored(:local, "icon") == work
-  tab.click(accept)
+  tab.click(accept_import)
   tab.click("Replace")
   expect tab.value("Name") == "flag" and tab.count(css("dialog")) == 0
+}
+
+fn retouch_counts(tab: BrowserTab) -> Text { tab.texts(css("[role=tab] small"))[1..].join(", ") }
+
+test "case 4: the original is replaced, and one Undo brings it back with its colors" {
+  (limit, green, colors) = each(("24", "#40c060", 13), ("12", "#4cb868", 12))
+  tab = open_with(solid(48, 48, 0x40c060ff))
+  outline = painted(tab, black)
+  tab.click("Original")
+  tab.type("Most colors", limit)
+  expect tab.count(css(".colors li")) == colors
+  tab.click(accept_import)
+  expect extent(tab, green) == "0,0 to 47,47: 2304" and swatch_count(tab) == colors
+  expect extent(tab, green, picture: ".day [data-side='16']") == "0,0 to 15,15: 224"
+  tab.click("Undo")
+  expect painted(tab, black) == outline and swatch_count(tab) == 12 and tab.is_disabled("Undo")
+}
+
+test "case 4: canceling changes nothing" {
+  tab = open_with(solid(48, 48, 0x40c060ff))
+  tab.click("Original")
+  if each(false, true) { tab.click("Cancel") } else { tab.press("escape") }
+  expect tab.count(css("dialog")) == 0 and swatch_count(tab) == 12
+  expect tab.stored(:local, "icon") is none and tab.is_disabled("Undo")
+}
+
+test "the limit goes down to 1 for a new icon, or else to the colors that this one has" {
+  tab = open_with(flag())
+  tab.type("Most colors", "1")
+  tab.click("Original")
+  expect tab.attribute("Most colors", "min") == "12" and tab.value("Most colors") == "12"
+  tab.click("48 × 48")
+  expect tab.attribute("Most colors", "min") == "1" and tab.value("Most colors") == "1"
+}
+
+test "case 5: a size that was edited elsewhere gains two retouches, whatever the mirrors" {
+  tab = open_tab("/")
+  tab.click("Mirror left and right")
+  choose_png(tab, "a.png", png_file.encode(edited_rocket()))
+  tab.click(css("dialog button", text: "16 px"))
+  tab.click(accept_import)
+  expect painted(tab, "#008080") == "0,0" and painted(tab, white).starts_with("7,1 ")
+  expect retouch_counts(tab) == "derived, derived, 34 retouched" and swatch_count(tab) == 13
+}
+
+test "case 6: a size's own PNG adds no retouch, and no step to undo" {
+  tab = open_tab("/")
+  choose_size(tab, 24)
+  for label in ["Export", "PNG", "4×", "Download 24 px", "Close"] { tab.click(label) }
+
+  file = tab.downloads()[0]
+  choose_png(tab, file.name, file.body)
+  expect tab.is_visible("rocket-24@4x.png, 96 × 96")
+  tab.click(css("dialog button", text: "24 px"))
+  tab.click(accept_import)
+  expect retouch_counts(tab) == "derived, derived, 32 retouched" and tab.is_disabled("Undo")
+  expect tab.count(css("dialog")) == 0
 }
 
 // One black row of 2,049 pixels.
@@ -87,13 +137,13 @@ test "case 8: a file is refused with its reason, and nothing changes" {
     (too_wide.list(), "is too large: it's over 2,048 pixels wide or high."),
   )
   tab = open_tab("/")
-  choose_file(tab, "a.png", body)
+  choose_png(tab, "a.png", body)
   expect tab.is_visible("a.png {reason}") and tab.count(css("dialog")) == 0
   expect tab.stored(:local, "icon") is none and tab.is_disabled("Undo")
 }
 
 test "case 8: the widest picture gives one row" {
   tab = open_with(solid(2048, 1, 0x000000ff))
-  tab.click(accept)
+  tab.click(accept_import)
   expect extent(tab, "#000000") == "0,31 to 63,31: 64"
 }

@@ -38,6 +38,8 @@ pub fn Bitmap.new(width: Length, height: Length, pixel: pure fn(Int, Int) -> Rgb
   Bitmap { width, height, rows }
 }
 
+pub fn Bitmap.longer_side(self) -> Length { max(@width, @height) }
+
 pub fn Bitmap.at(self, x: Int, y: Int) -> Rgba { @rows[y][x] }
 
 pub fn Bitmap.set(edit self, x: Int, y: Int, pixel: Rgba) { @rows[y][x] = pixel }

@@ -10,7 +10,7 @@ pub data Pixel { point: Point, color: Rgb? }
 pub data Fitted { side: Side, width: Int, height: Int, pixels: List<Pixel> }
 
 pub fn fit(picture: Bitmap, side: Side) -> Fitted {
-  longer = max(picture.width, picture.height)
+  longer = picture.longer_side()
   width = fitted_length(picture.width, longer, side)
   height = fitted_length(picture.height, longer, side)
   pixels = Grid.blank(side).points().map(point => {

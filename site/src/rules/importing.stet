@@ -13,7 +13,7 @@ pub fn icon_name(file_name: Str) -> Text {
 
 // The size that a new icon is offered at.
 pub fn first_side(picture: Bitmap) -> Side {
-  large_sides.first_where(side => max(picture.width, picture.height) <= side) else max_side
+  large_sides.first_where(side => picture.longer_side() <= side) else max_side
 }
 
 pub fn new_icon(name: Str, fitted: Fitted, limit: Limit) -> Icon {

@@ -1,13 +1,17 @@
 // The PNG that's being imported. The icon isn't changed until it's accepted.
 import widgets/toasts
 import ../rules/bitmap { Bitmap, max_length }
+import ../rules/fitting { Fitted }
 import ../rules/icon { Icon }
+import ../rules/importing
+import ../rules/palette { Limit }
 import ../rules/png_file
 import ../rules/png_rows { Refusal }
 import ./filing
 import ./gesture
 import ./mixing
 import ./overlay
+import ./workshop
 
 pub data Offer { key id: Int, file: File, name: Text, picture: Frozen<Bitmap> }
 
@@ -53,4 +57,15 @@ pub action start_icon(made: Icon) {
   skip if running
 
   if await filing.replace_icon(made) { close() }
+}
+
+// This works out the change afresh, since another tab may have added colors or retouches.
+pub fn bring_in(fitted: Fitted, limit: Limit) {
+  if not workshop.catch_up() {
+    return toasts.show("Another tab has replaced the icon, so choose again.", kind: :warning)
+  }
+
+  workshop.apply(importing.change(workshop.icon, fitted, limit))
+  workshop.choose_side(fitted.side)
+  close()
 }

@@ -1,4 +1,4 @@
-.halves { display: grid; grid-template-columns: 18rem minmax(0, 1fr); gap: 1.25rem; align-items: start }
+.halves { display: grid; grid-template-columns: 21rem minmax(0, 1fr); gap: 1.25rem; align-items: start }
 
 .mount { border-radius: var(--radius); background: var(--mount) }
 
@@ -7,6 +7,9 @@ figcaption { margin-top: 0.4rem; text-align: center; overflow-wrap: anywhere }
 
 img { display: block; width: 100%; height: 11.5rem; padding: 0.75rem; object-fit: contain }
 img.enlarged { image-rendering: pixelated }
+
+.segmented { display: flex; flex-wrap: wrap; width: 100% }
+.segmented button { flex: auto; padding-inline: 0.4rem }
 
 .sizes {
   display: flex;
