@@ -21,6 +21,19 @@
   background: var(--card);
 }
 
+.workshop.dropping::after {
+  content: "Drop a PNG to import it";
+  position: fixed;
+  inset: 0.5rem;
+  display: grid;
+  place-content: center;
+  border: 3px dashed var(--primary);
+  border-radius: var(--radius);
+  background: color-mix(in srgb, var(--card) 85%, transparent);
+  font-size: 1.5rem;
+  pointer-events: none;
+}
+
 .tools { grid-area: tools; border-inline-end: 1px solid var(--border) }
 .checks { grid-area: checks; border-inline-start: 1px solid var(--border) }
 

@@ -1,3 +1,4 @@
+import uploads
 import widgets/dialog
 import widgets/toasts
 import widgets/tooltips
@@ -82,7 +83,11 @@ claim never uses intake.bring_in except [ImportDialog]
 claim never uses mixing.try_color except [Swatches]
 
 view Page() {
-  <div class="workshop" on.keydown={commands.press(event)}>
+  <uploads.DropZone
+    class="workshop"
+    on.keydown={commands.press(event)}
+    on.files={if value.first() is some(file) { intake.open_file(file) }}
+  >
     <TopBar/>
     <aside class="tools" aria-label="Tools and colors">
       <Toolbox/>
@@ -103,5 +108,5 @@ view Page() {
     <dialog.ConfirmDialog/>
     <toasts.ToastList/>
     <tooltips.Tooltips/>
-  </div>
+  </uploads.DropZone>
 }

@@ -147,3 +147,35 @@ test "case 8: the widest picture gives one row" {
   tab.click(accept_import)
   expect extent(tab, "#000000") == "0,31 to 63,31: 64"
 }
+
+test "a file can be dropped on the page, even while another dialog or picture is open" {
+  tab = open_tab("/")
+  tab.add_file("flag.png", "image/png", png_file.encode(flag()))
+  tab.add_file("halves.png", "image/png", png_file.encode(halves()))
+  is_exporting = each(false, true)
+  if is_exporting { tab.click("Export") }
+  tab.drop_files(if is_exporting { css("dialog") } else { driving.board }, ["flag.png"])
+  tab.click("Original")
+  tab.drop_files(css("dialog"), ["halves.png", "flag.png"])
+  tab.click(accept_import)
+  expect tab.value("Name") == "halves" and extent(tab, "#0000ff") == "32,16 to 63,47: 1024"
+}
+
+test "a dropped picture withdraws the question about the last one" {
+  tab = open_tab("/")
+  tab.click("Add a color")
+  choose_png(tab, "flag.png", png_file.encode(flag()))
+  tab.click(accept_import)
+  tab.drop_files(css("dialog.confirm"), ["flag.png"])
+  expect tab.count(css("dialog.confirm")) == 0 and tab.is_visible("flag.png, 21 × 10")
+}
+
+test "a color that's on trial is kept before a dropped picture is matched to the palette" {
+  tab = open_tab("/")
+  tab.add_file("flag.png", "image/png", png_file.encode(flag()))
+  tab.type("Change this color", "#008080")
+  tab.drop_files(driving.board, ["flag.png"])
+  tab.click("Original")
+  tab.click(accept_import)
+  expect swatch_count(tab) == 13 and extent(tab, "#008080") == "13,19 to 26,28: 140"
+}
