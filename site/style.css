@@ -54,6 +54,20 @@ aside h2 {
 dialog.roomy { width: min(56rem, 100% - 1.5rem); max-width: none }
 dialog.roomy h2 { margin: 0 }
 
+/* The focus starts here, which would otherwise scroll a dialog's choices off a phone's screen. */
+dialog.roomy > footer {
+  position: sticky;
+  bottom: 0;
+  display: flex;
+  flex-wrap: wrap;
+  justify-content: end;
+  gap: 0.5rem;
+  background: var(--popover);
+  box-shadow: 0 0.5rem 0 1rem var(--popover);
+}
+
+dialog.roomy > :not(footer) * { scroll-margin-bottom: 8rem }
+
 @media (width < 60rem) {
   .workshop {
     grid-template: "top top" auto "stage stage" auto "tools checks" 1fr / 1fr 1fr;

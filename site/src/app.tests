@@ -1,5 +1,7 @@
 import test_tabs { css, open_tab }
-import ./driving { board, choose_size, drag, painted, yellow }
+import ./driving { board, choose_png, choose_size, drag, painted, yellow }
+import ./rules/pictures { halves }
+import ./rules/png_file
 
 with test_tabs
 
@@ -38,6 +40,20 @@ test "the page fits each screen, and the board holds still while it's retouched"
   drag(tab, [(1, 1)])
   expect tab.is_visible("2304 retouched") and tab.bounding_box(board) == before
   expect before.width == before.height and not tab.overflows_horizontally(css("html"))
+}
+
+test "on a phone, Import and Export open with their title and their main button in sight" {
+  set_time_limit(120s)
+  tab = open_tab("/")
+  tab.resize(340, 700)
+  choose_png(tab, "{"long".repeat(20)}.png", png_file.encode(halves()))
+  for is_exporting in [false, true] {
+    if is_exporting { tab.click("Export") }
+    button = tab.bounding_box(css("dialog .primary"))
+    expect tab.bounding_box(css("dialog h2")).y > 0.0 and button.y + button.height < 700.0
+    expect not tab.overflows_horizontally(css("dialog"))
+    tab.click(css("dialog .primary"))
+  }
 }
 
 test "random use breaks nothing" {

@@ -58,3 +58,12 @@ pub fn choose_png(tab: BrowserTab, name: Str, body: [u8]) {
   tab.add_file(name, "image/png", body)
   tab.type(css("input[accept*=png]"), name)
 }
+
+// Moves the focus back until it's on the target.
+pub fn tab_back_to(tab: BrowserTab, target: Str) {
+  for _ in 0..20 {
+    if not tab.is_focused(target) { tab.press("shift+tab") }
+  }
+
+  expect tab.is_focused(target)
+}

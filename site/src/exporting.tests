@@ -1,5 +1,5 @@
 import test_tabs { BrowserTab, css, open_tab }
-import ./driving { choose_size, drag, open_blank, red }
+import ./driving { choose_size, drag, open_blank, red, tab_back_to }
 import ./rules/bitmap { Bitmap }
 import ./rules/ico_file
 import ./rules/png_file
@@ -104,4 +104,18 @@ test "case 7: the ICO is one file, which is named after the icon" {
   expect tab.texts(css("dialog p")) == ["rocket.ico holds every size: 48, 32, 24, 16 px."]
   expect tab.downloads().map(file => file.name) == ["rocket.ico"]
   expect tab.downloads()[0].body == ico_file.encode(Sample.rocket.icon())
+}
+
+test "the dialog works by keyboard, and choosing a format leaves the focus there" {
+  tab = open_tab("/")
+  tab.press("x")
+  for format in ["ICO", "PNG"] {
+    tab_back_to(tab, format)
+    tab.press("space")
+  }
+
+  expect tab.is_focused("PNG")
+  for key in ["tab", "space", "tab", "enter"] { tab.press(key) }
+
+  expect tab.downloads().map(file => file.name) == ["rocket.ico"]
 }

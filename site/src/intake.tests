@@ -1,5 +1,5 @@
 import test_tabs { BrowserTab, css, open_tab }
-import ./driving { accept_import, black, choose_png, choose_size, painted, white }
+import ./driving { accept_import, black, choose_png, choose_size, painted, tab_back_to, white }
 import ./rules/bitmap { Bitmap }
 import ./rules/pictures { edited_rocket, flag, halves, nearly_white, solid }
 import ./rules/png_file
@@ -178,4 +178,18 @@ test "a color that's on trial is kept before a dropped picture is matched to the
   tab.click("Original")
   tab.click(accept_import)
   expect swatch_count(tab) == 13 and extent(tab, "#008080") == "13,19 to 26,28: 140"
+}
+
+test "the dialog works by keyboard" {
+  tab = open_with(flag())
+  tab_back_to(tab, "Most colors")
+  for key in ["home", "right"] { tab.press(key) }
+
+  expect tab.value("Most colors") == "2"
+  tab_back_to(tab, "Original")
+  tab.press("space")
+  for _ in 0..6 { tab.press("tab") }
+
+  tab.press("enter")
+  expect tab.value("Name") == "Rocket" and swatch_count(tab) == 12 and painted(tab, black) == ""
 }

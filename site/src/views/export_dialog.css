@@ -20,8 +20,6 @@ figcaption { margin-top: 0.5rem; text-align: center }
 
 p { margin: 0; overflow-wrap: anywhere }
 
-footer { display: flex; flex-wrap: wrap; justify-content: end; gap: 0.5rem }
-
 @media (width < 48rem) {
   .halves { grid-template-columns: minmax(0, 1fr) }
   .source { --code-max-height: 7rem }

@@ -43,63 +43,66 @@ fn download(version: Version) {
   }
 }
 
+fn download_ico() {
+  filing.download(".ico", "image/x-icon", ico_file.encode(shown.icon))
+}
+
 pub view ExportDialog(on.close) {
   var chosen: Side = workshop.side
+  live version: Version = shown.versions.first_where(it => it.side == @chosen) else shown.current
+  live is_ico = @format == :ico
 
   <dialog.Dialog class="roomy" aria-label="Export" on.close={on.close()}>
     <DialogTitle title={@format.title} on.close={on.close()}/>
-    <div class="segmented formats" role="group" aria-label="Format">
+    <div class="segmented" role="group" aria-label="Format">
       for choice in Format.all {
         <button aria-pressed={@format == choice} on.click={@format = choice}>{choice.label}</button>
       }
     </div>
-    if @format == :ico { <EverySize/> } else { <OneSize chosen={edit @chosen}/> }
+    if @is_ico {
+      <AsIco/>
+    } else {
+      <tabs.Tabs
+        id="exports"
+        aria-label="Size to export"
+        items={workshop.icon.sides()}
+        selected={@version.side}
+        on.select={@chosen = value}
+      >
+        view label(side) { "{side} × {side}" }
+      </tabs.Tabs>
+      <tabs.Panel id="exports" class="halves">
+        if @format == :png { <AsPng version={@version}/> } else { <AsSvg version={@version}/> }
+      </tabs.Panel>
+    }
+    <footer>
+      if not @is_ico {
+        <button on.click={for each in shown.versions { download(each) }}>
+          "Download every size"
+        </button>
+      }
+      <button
+        class="primary"
+        autofocus
+        on.click={if @is_ico { download_ico() } else { download(@version) }}
+      >
+        <Icon name={icons.download}/>
+        if @is_ico { "Download ICO" } else { "Download {@version.side} px" }
+      </button>
+    </footer>
   </dialog.Dialog>
 }
 
-view EverySize() {
+view AsIco() {
   <div class="mount">
-    for version in shown.versions { <Picture version={version} width={version.side}/> }
+    for version in shown.versions {
+      <Picture version={version} width={version.side}/>
+    }
   </div>
   <p>
     <strong>{file_name(".ico")}</strong>
     " holds every size: {shown.versions.map(it => "{it.side}").join(", ")} px."
   </p>
-  <footer>
-    <button
-      class="primary"
-      on.click={filing.download(".ico", "image/x-icon", ico_file.encode(shown.icon))}
-    >
-      <Icon name={icons.download}/>
-      "Download ICO"
-    </button>
-  </footer>
-}
-
-view OneSize(edit chosen: Side) {
-  live version: Version = shown.versions.first_where(it => it.side == @chosen) else shown.current
-
-  <tabs.Tabs
-    id="exports"
-    aria-label="Size to export"
-    items={workshop.icon.sides()}
-    selected={@version.side}
-    on.select={@chosen = value}
-  >
-    view label(side) { "{side} × {side}" }
-  </tabs.Tabs>
-  <tabs.Panel id="exports" class="halves">
-    if @format == :png { <AsPng version={@version}/> } else { <AsSvg version={@version}/> }
-  </tabs.Panel>
-  <footer>
-    <button on.click={for each in shown.versions { download(each) }}>
-      "Download every size"
-    </button>
-    <button class="primary" autofocus on.click={download(@version)}>
-      <Icon name={icons.download}/>
-      "Download {@version.side} px"
-    </button>
-  </footer>
 }
 
 view AsPng(version: Version) {

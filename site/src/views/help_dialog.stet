@@ -22,7 +22,12 @@ pub view HelpDialog(on.close) {
         </p>
         <p>
           <strong>"Export. "</strong>
-          "Each size becomes an SVG file of rectangles that never overlap."
+          "Each size becomes a PNG, or an SVG file of rectangles that never overlap. "
+          "An ICO holds them all."
+        </p>
+        <p>
+          <strong>"Import a PNG, "</strong>
+          "or drop one on the page, to start a new icon or bring back a size that you edited elsewhere."
         </p>
         <p>
           <strong>"On the board, "</strong>

@@ -35,10 +35,9 @@ img.enlarged { image-rendering: pixelated }
   box-shadow: inset 0 0 0 1px rgb(128 128 150 / 0.35);
 }
 
-footer { display: flex; flex-wrap: wrap; justify-content: end; gap: 0.5rem }
-
 @media (width < 48rem) {
   .halves { grid-template-columns: minmax(0, 1fr) }
   img { height: 6rem }
   .sizes { min-height: 0 }
+  [role="status"] { order: -1 }
 }

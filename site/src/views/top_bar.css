@@ -25,13 +25,13 @@ h1 img { width: 32px; height: 32px }
 .actions { display: flex; gap: 0.25rem; margin-inline-start: auto }
 .transfers { display: flex; gap: inherit }
 
-@media (width < 48rem) {
+@media (width < 53rem) {
   .top-bar { gap: 0.25rem; padding-inline: 0.5rem }
   h1 { width: auto }
   h1 span { position: absolute; clip-path: inset(50%) }
 }
 
-@media (width < 32rem) {
+@media (width < 37rem) {
   .top-bar { flex-wrap: wrap }
   h1, .name, .transfers { order: -1 }
   .name { flex: 1 1 calc(100% - 14rem) }
