@@ -21,6 +21,8 @@
   background: var(--card);
 }
 
+.workshop.dropping { outline: none }
+
 .workshop.dropping::after {
   content: "Drop a PNG to import it";
   position: fixed;
