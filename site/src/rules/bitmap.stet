@@ -14,6 +14,9 @@ pub fn rgba(red: u8, green: u8, blue: u8, opacity: u8) -> Rgba {
 
 // The pixel of a solid color, or of none.
 pub fn pixel_of(color: Rgb?) -> Rgba {
+  claim color_of(result) == color
+  claim result & 0xff == if color is none { 0 } else { 255 }
+
   solid = color else return transparent
   rgba(solid.red, solid.green, solid.blue, 255)
 }
@@ -50,6 +53,14 @@ pub type Zoom = Int where it is 1 | 2 | 4
 pub const zooms: List<Zoom> = [1, 2, 4]
 
 pub fn Bitmap.of(grid: Grid, palette: Palette, zoom: Zoom) -> Bitmap {
+  claim result.width == grid.side * zoom and result.height == result.width
+  claim every y in 0..result.height {
+    every x in 0..result.width {
+      color = palette.colors.get(grid.at(Point(x / zoom, y / zoom)))
+      color_of(result.at(x, y)) == color and (result.at(x, y) & 0xff) is 0 | 255
+    }
+  }
+
   length = grid.side * zoom
   Bitmap(length, length, (x, y) => pixel_of(palette.colors.get(grid.at(Point(x / zoom, y / zoom)))))
 }

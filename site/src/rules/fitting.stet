@@ -1,7 +1,7 @@
 // Fits a picture to a board, without blending.
-import ./bitmap { Bitmap, color_of }
+import ./bitmap { Bitmap, Zoom, color_of }
 import ./grid { Grid, Point, Side }
-import ./palette { Rgb }
+import ./palette { Palette, Rgb }
 
 // A transparent pixel has no color.
 pub data Pixel { point: Point, color: Rgb? }
@@ -20,6 +20,18 @@ pub fn fit(picture: Bitmap, side: Side) -> Fitted {
   })
 
   Fitted { side, width, height, pixels }
+}
+
+pub spec fn looks_like(fitted: Fitted, grid: Grid, palette: Palette) -> Bool {
+  fitted.side == grid.side
+    and every pixel in fitted.pixels { pixel.color == palette.colors.get(grid.at(pixel.point)) }
+}
+
+// A grid's picture, at any scale, fits back onto that grid exactly.
+pub proof fn fits_back(grid: Grid, palette: Palette, zoom: Zoom) {
+  claim if fit(Bitmap.of(grid, palette, zoom), grid.side) returns fitted {
+    looks_like(fitted, grid, palette)
+  }
 }
 
 fn color_at(picture: Bitmap, x: Int?, y: Int?) -> Rgb? { color_of(picture.at(try x, try y)) }

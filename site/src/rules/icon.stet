@@ -140,7 +140,7 @@ spec fn is_kept(dab: Dab, side: Side, palette: Palette, retouches: Map<Spot, Ink
 // Each pixel that the paint took on has a retouch in that ink, and every other is as it was.
 spec fn is_retouched_by(side: Side, dabs: [Dab], was: Icon, now: Icon) -> Bool {
   every spot: Spot {
-    if spot.side == side and top_coat(dabs, spot, was.palette) is some(ink) {
+    if spot.side == side and top_coat(dabs, spot, now.palette) is some(ink) {
       now.retouches.get(spot) == ink
     } else {
       now.retouches.get(spot) == was.retouches.get(spot)
@@ -151,7 +151,7 @@ spec fn is_retouched_by(side: Side, dabs: [Dab], was: Icon, now: Icon) -> Bool {
 // The same, for the pixels of the large version.
 spec fn is_painted_by(dabs: [Dab], was: Icon, now: Icon) -> Bool {
   every point: Point {
-    coat = top_coat(dabs, Spot { side: was.large.side, point }, was.palette)
+    coat = top_coat(dabs, Spot { side: was.large.side, point }, now.palette)
     now.large.at(point) == (coat else was.large.at(point))
   }
 }
@@ -184,6 +184,18 @@ pub fn Icon.apply(edit self, change: Change) {
     } else {
       identical(self, old self)
     }
+  }
+
+  // So does one that an import paints, and its colors come with it.
+  claim if change is :paint_with(side, dabs, wider)
+      and @sides().has(side)
+      and wider.includes(old @palette) {
+    identical(@palette, wider)
+      and if side == @large.side {
+        is_painted_by(dabs, old self, self)
+      } else {
+        is_retouched_by(side, dabs, old self, self)
+      }
   }
 
   claim if change is :release(side, points) {
@@ -281,6 +293,7 @@ fn Icon.paint_large(edit self, dabs: [Dab]) {
   claim identical(@retouches, old @retouches) and @large.side == old @large.side
   claim identical(@palette, old @palette)
   claim is_painted_by(dabs, old self, self)
+  claim if dabs.is_empty() { identical(self, old self) }
 
   for dab in dabs {
     if @palette.offers(dab.ink) { @large.set(dab.point, dab.ink) }
@@ -291,6 +304,7 @@ fn Icon.retouch(edit self, side: Side, dabs: [Dab]) {
   claim @large == old @large and identical(@palette, old @palette)
   claim every dab in dabs { is_kept(dab, side, @palette, @retouches) }
   claim is_retouched_by(side, dabs, old self, self)
+  claim if dabs.is_empty() { identical(self, old self) }
   claim every spot, ink in old @retouches {
     (side == spot.side and dabs.any(it => it.point == spot.point)) or @retouches.get(spot) == ink
   }

@@ -1,8 +1,8 @@
 // Brings a fitted picture into an icon, in a palette's colors.
-import ./bitmap { Bitmap }
-import ./fitting { Fitted }
+import ./bitmap { Bitmap, Zoom }
+import ./fitting { Fitted, fit, looks_like }
 import ./grid { Grid, Side, clear, max_side }
-import ./icon { Change, Dab, Icon, large_sides }
+import ./icon { Change, Dab, Icon, Spot, large_sides }
 import ./palette { Limit, Palette, Rgb }
 
 // "flag.png" gives "flag".
@@ -26,8 +26,36 @@ pub fn new_icon(name: Str, fitted: Fitted, limit: Limit) -> Icon {
 
 // The change that puts the picture in the icon's size that it was fitted to.
 pub fn change(icon: Icon, fitted: Fitted, limit: Limit) -> Change {
+  claim result is :paint_with(side, _, wider)
+    and side == fitted.side
+    and wider.includes(icon.palette)
+  claim if looks_like(fitted, icon.version(fitted.side), icon.palette) {
+    result is :paint_with(_, dabs, wider) and dabs.is_empty() and identical(wider, icon.palette)
+  }
+
   colors = extended(icon.palette, count_colors(fitted), limit)
   :paint_with(fitted.side, differences(fitted, icon.version(fitted.side), colors), colors)
+}
+
+// Bringing a size's own picture back, at any scale, changes no pixel, swatch or retouch.
+pub proof fn own_picture_changes_nothing(icon: Icon, side: Side, zoom: Zoom, limit: Limit) {
+  claim if fit(Bitmap.of(icon.version(side), icon.palette, zoom), side) returns fitted {
+    if icon.after(change(icon, fitted, limit)) returns now { now == icon }
+  }
+
+  fitting.fits_back(icon.version(side), icon.palette, zoom)
+}
+
+// Whatever the picture, she keeps her colors and her work on the other sizes, within her limit.
+pub proof fn other_work_is_kept(icon: Icon, fitted: Fitted, limit: Limit) {
+  claim if icon.after(change(icon, fitted, limit)) returns now {
+    (every ink, color in icon.palette.colors { now.palette.colors.get(ink) == color })
+      and now.palette.colors.size <= max(limit, icon.palette.colors.size)
+      and (fitted.side == icon.large.side or now.large == icon.large)
+      and every spot: Spot {
+        spot.side == fitted.side or now.retouches.get(spot) == icon.retouches.get(spot)
+      }
+  }
 }
 
 // How many of the picture's colors aren't in the palette.
@@ -37,6 +65,8 @@ pub fn lost_colors(fitted: Fitted, palette: Palette) -> Int {
 
 // How many pixels have each color.
 fn count_colors(fitted: Fitted) -> Map<Rgb, Int> {
+  claim every color, _ in result { fitted.pixels.any(pixel => pixel.color == color) }
+
   var counts = Map<Rgb, Int>()
   for pixel in fitted.pixels {
     if pixel.color is some(color) { counts.increment(color) }
@@ -47,6 +77,11 @@ fn count_colors(fitted: Fitted) -> Map<Rgb, Int> {
 
 // Each color that's added is the one that would be missed most.
 fn extended(palette: Palette, counts: Map<Rgb, Int>, limit: Limit) -> Palette {
+  claim result.includes(palette) and result.colors.size <= max(limit, palette.colors.size)
+  claim if every color, _ in counts { palette.colors.any((_, other) => other == color) } {
+    identical(result, palette)
+  }
+
   var grown = copy palette
   while grown.colors.size < limit {
     next = counts.keys().max_by(it => (counts[it] * grown.distance_to(it), -it.number())) else break

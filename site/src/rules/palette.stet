@@ -22,6 +22,8 @@ pub fn Rgb.hex(self) -> Text { "#{@red.hex(2)}{@green.hex(2)}{@blue.hex(2)}" }
 pub fn Rgb.number(self) -> Int { 0x10000 * Int(@red) + 0x100 * Int(@green) + @blue }
 
 pub fn Rgb.distance_to(self, other: Rgb) -> Int {
+  claim result >= 0 and (result == 0) == (self == other)
+
   (red, green, blue) = (Int(@red) - other.red, Int(@green) - other.green, Int(@blue) - other.blue)
   red * red + green * green + blue * blue
 }
@@ -72,6 +74,11 @@ pub fn Palette.darkness(self, ink: Ink) -> Int {
 
 // A tie goes to the lower hex number, and then to the first of the swatches that look alike.
 pub fn Palette.nearest(self, color: Rgb) -> Ink {
+  claim @colors.has(result)
+  claim every _, other in @colors {
+    @colors[result].distance_to(color) <= other.distance_to(color)
+  }
+
   ranks = @colors.map((_, other) => (other.distance_to(color), other.number()))
   @colors.key_at(ranks.find_min_by(it => it) else panic("a palette has a color"))
 }
