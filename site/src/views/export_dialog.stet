@@ -47,7 +47,9 @@ fn download_ico() {
   filing.download(".ico", "image/x-icon", ico_file.encode(shown.icon))
 }
 
-pub view ExportDialog(on.close) {
+// It loads once the page is idle, since the compressor and the code view would slow the first
+// visit.
+pub lazy view ExportDialog(on.close) {
   var chosen: Side = workshop.side
   live version: Version = shown.versions.first_where(it => it.side == @chosen) else shown.current
   live is_ico = @format == :ico
