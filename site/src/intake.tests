@@ -161,11 +161,13 @@ test "a file can be dropped on the page, even while another dialog or picture is
   expect tab.value("Name") == "halves" and extent(tab, "#0000ff") == "32,16 to 63,47: 1024"
 }
 
-test "a dropped picture withdraws the question about the last one" {
+test "a dropped picture withdraws a question about replacing the icon with something else" {
   tab = open_tab("/")
   tab.click("Add a color")
   choose_png(tab, "flag.png", png_file.encode(flag()))
-  tab.click(accept_import)
+  labels: List<Text> = each([accept_import], ["Cancel", "New", "Example: Potion"])
+  for label in labels { tab.click(label) }
+
   tab.drop_files(css("dialog.confirm"), ["flag.png"])
   expect tab.count(css("dialog.confirm")) == 0 and tab.is_visible("flag.png, 21 × 10")
 }

@@ -28,6 +28,7 @@ pub action open_file(file: File) {
 
   // A file can arrive in the middle of anything.
   start_icon.stop()
+  filing.start_from.stop()
   gesture.cancel()
   mixing.keep_trial()
   overlay.close()
