@@ -51,7 +51,7 @@ claim before workshop.apply(change) {
     :release(_, _) => Stroke.change returned change or Icon.full_release returned change
     :set_color(ink, _) =>
       Palette.free_ink returned some(ink) or mixing.end_trial returned some(change)
-    :remove_color(_) | :rename(_) => true
+    :remove_color(_) | :replace_color(_, _) | :rename(_) => true
   }
 }
 

@@ -69,6 +69,12 @@ pub fn Grid.has(self, ink: Ink) -> Bool {
   @rows.any(row => row.has(ink))
 }
 
+pub fn Grid.count(self, ink: Ink) -> Int { @points().count(point => @at(point) == ink) }
+
+pub fn Grid.replace(edit self, ink: Ink, replacement: Ink) {
+  @rows = @rows.map(row => row.map(it => if it == ink { replacement } else { it }))
+}
+
 // Every pixel, in reading order.
 pub fn Grid.points(self) -> List<Point> {
   claim every point: Point { result.has(point) == point.is_within(@side) } by {

@@ -19,13 +19,15 @@ pub data Spot { side: Side, point: Point }
 pub data Dab { point: Point, ink: Ink }
 
 // Everything that can be done to an icon. Painting a smaller size retouches it. An import paints
-// with a palette that may have more colors.
+// with a palette that may have more colors. A color is only removed if nothing uses it, and
+// replacing one first gives its pixels in the large version another ink.
 pub type Change =
   | paint(side: Side, dabs: List<Dab>)
   | paint_with(side: Side, dabs: List<Dab>, palette: Palette)
   | release(side: Side, points: List<Point>)
   | set_color(ink: Ink, color: Rgb)
   | remove_color(ink: Ink)
+  | replace_color(ink: Ink, replacement: Ink)
   | rename(name: Text)
 
 // The change that paints every pixel of a size as it is in `grid`.
@@ -100,8 +102,13 @@ pub fn Icon.full_release(self, side: Side) -> Change {
   :release(side, @retouched(side))
 }
 
-pub fn Icon.uses(self, ink: Ink) -> Bool {
-  @large.has(ink) or @retouches.any((_, other) => other == ink)
+pub fn Icon.uses(self, ink: Ink) -> Bool { @large.has(ink) or @is_retouched_in(ink) }
+
+pub fn Icon.is_retouched_in(self, ink: Ink) -> Bool { @retouches.any((_, other) => other == ink) }
+
+// A retouch lasts until it's released, so its color has to stay in the palette until then.
+pub fn Icon.can_remove(self, ink: Ink) -> Bool {
+  @palette.colors.has(ink) and @palette.colors.size > 1 and not @is_retouched_in(ink)
 }
 
 // Whether the change is a stroke on this very pixel of this very size.
@@ -240,6 +247,7 @@ pub fn Icon.apply(edit self, change: Change) {
       @retouches.retain((spot, _) => { spot.side != side or not points.has(spot.point) })
     :set_color(ink, color) => @palette.set(ink, color)
     :remove_color(ink) => if not @uses(ink) { @palette.remove(ink) }
+    :replace_color(ink, replacement) => @replace_color(ink, replacement)
     :rename(name) => @name = name
   }
 }
@@ -287,6 +295,12 @@ pub proof fn retouch_still_shows(icon: Icon, change: Change?, spot: Spot, ink: I
   claim if icon.after(change).version(spot.side) returns shown {
     shown.at(spot.point) == ink or (change is some(made) and aims_at(made, spot, icon.large.side))
   }
+}
+
+fn Icon.replace_color(edit self, ink: Ink, replacement: Ink) {
+  if not @can_remove(ink) or replacement == ink or not @palette.offers(replacement) { return }
+  @large.replace(ink, replacement)
+  @palette.remove(ink)
 }
 
 fn Icon.paint_large(edit self, dabs: [Dab]) {

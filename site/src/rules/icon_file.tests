@@ -9,6 +9,7 @@ type Edit =
   | retouch(Place, Place, AnyInk)
   | mix(AnyInk, Rgb)
   | remove(AnyInk)
+  | replace(AnyInk, AnyInk)
 
 test "a saved icon reads back the same" (name: Text, edits: List<Edit>) {
   var made = Icon.blank(name, 32)
@@ -18,6 +19,7 @@ test "a saved icon reads back the same" (name: Text, edits: List<Edit>) {
       :retouch(x, y, ink) => :paint(24, [Dab { point: Point(x, y), ink }])
       :mix(ink, color) => :set_color(ink, color)
       :remove(ink) => :remove_color(ink)
+      :replace(ink, other) => :replace_color(ink, other)
     })
   }
 

@@ -83,6 +83,15 @@ pub fn Palette.nearest(self, color: Rgb) -> Ink {
   @colors.key_at(ranks.find_min_by(it => it) else panic("a palette has a color"))
 }
 
+// The swatch that's most like this one, which mustn't be the only one.
+pub fn Palette.nearest_other(self, ink: Ink) -> Ink {
+  require @colors.has(ink) and @colors.size > 1
+
+  var others = copy self
+  others.remove(ink)
+  others.nearest(@colors[ink])
+}
+
 pub fn Palette.distance_to(self, color: Rgb) -> Int { @colors[@nearest(color)].distance_to(color) }
 
 // The ink that the next color will get, or none if the palette is full.

@@ -24,3 +24,26 @@ test "the last color can't be removed" {
   for ink in palette.colors.keys() { palette.remove(ink) }
   expect palette.colors.keys() == [12]
 }
+
+// The 27 colors are evenly spaced, so there are many ties, and swatches that look alike.
+type Level = u8 where it <= 2
+type Levels = List<(Level, Level, Level)> where 2 <= it.size <= max_colors
+
+test "the nearest other swatch goes by distance, then hex, then place" (levels: Levels, nth: u8) {
+  shades = levels.map(it => Rgb { red: 100 * it.0, green: 100 * it.1, blue: 100 * it.2 })
+
+  // The inks run backward, so that a swatch's place isn't its number.
+  var found = Map<Ink, Rgb>()
+  for place, shade in shades { found[u8(max_colors - place)] = shade }
+
+  own = Int(nth) % shades.size
+  (red, green, blue) = levels[own]
+  var ranks = List<(Int, Text, Int)>()
+  for place, it in levels {
+    apart = (Int(it.0) - red).pow(2) + (Int(it.1) - green).pow(2) + (Int(it.2) - blue).pow(2)
+    if place != own { ranks.push((apart, shades[place].hex(), place)) }
+  }
+
+  nearest = Palette { colors: found }.nearest_other(u8(max_colors - own))
+  expect nearest == max_colors - ranks.sorted()[0].2
+}
