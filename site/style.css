@@ -53,7 +53,14 @@ aside h2 {
   text-transform: uppercase;
 }
 
+.transparent {
+  background: repeating-conic-gradient(#c9c8d6 0 25%, #fff 0 50%) 0 0 / 50% 50%;
+}
+
+.hex { font-family: ui-monospace, monospace }
+
 dialog.roomy { width: min(56rem, 100% - 1.5rem); max-width: none }
+dialog.roomy.slim { width: min(34rem, 100% - 1.5rem) }
 dialog.roomy h2 { margin: 0 }
 
 /* The focus starts here, which would otherwise scroll a dialog's choices off a phone's screen. */

@@ -12,6 +12,7 @@ import ./state/gesture
 import ./state/intake
 import ./state/mixing
 import ./state/overlay
+import ./state/removal
 import ./state/review
 import ./state/workshop
 import ./views/board { Board }
@@ -22,6 +23,7 @@ import ./views/flaw_list { FlawList }
 import ./views/help_dialog { HelpDialog }
 import ./views/import_dialog { ImportDialog }
 import ./views/previews { Previews }
+import ./views/removal_dialog { RemovalDialog }
 import ./views/retouch_bar { RetouchBar }
 import ./views/stage { Stage }
 import ./views/swatches { Swatches }
@@ -68,7 +70,8 @@ claim never uses workshop.apply except [
   workshop.rename,
   mixing.add_color,
   mixing.keep_trial,
-  mixing.remove_color,
+  removal.begin,
+  removal.accept,
 ]
 
 // Undo and Redo act on the icon that's shown, so no color may still be on trial.
@@ -105,6 +108,7 @@ view Page() {
       none => {}
     }
     if intake.offer is some(offer) { <ImportDialog key={offer.id} offer={offer}/> }
+    if removal.question is some(question) { <RemovalDialog question={question}/> }
     <dialog.ConfirmDialog/>
     <toasts.ToastList/>
     <tooltips.Tooltips/>

@@ -54,6 +54,10 @@ pub const blue = "#3577d9"
 
 pub const accept_import = css("dialog[aria-label=Import] .primary")
 
+pub const accept_removal = css("dialog[aria-label='Remove a color'] .primary")
+
+pub fn choose_replacement(tab: BrowserTab, name: Str) { tab.click(css("dialog label", text: name)) }
+
 pub fn choose_png(tab: BrowserTab, name: Str, body: [u8]) {
   tab.add_file(name, "image/png", body)
   tab.type(css("input[accept*=png]"), name)

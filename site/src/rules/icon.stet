@@ -106,6 +106,10 @@ pub fn Icon.uses(self, ink: Ink) -> Bool { @large.has(ink) or @is_retouched_in(i
 
 pub fn Icon.is_retouched_in(self, ink: Ink) -> Bool { @retouches.any((_, other) => other == ink) }
 
+pub fn Icon.sides_retouched_in(self, ink: Ink) -> List<Side> {
+  @sides().filter(side => @retouches.any((spot, other) => spot.side == side and other == ink))
+}
+
 // A retouch lasts until it's released, so its color has to stay in the palette until then.
 pub fn Icon.can_remove(self, ink: Ink) -> Bool {
   @palette.colors.has(ink) and @palette.colors.size > 1 and not @is_retouched_in(ink)

@@ -11,6 +11,7 @@ import ./filing
 import ./gesture
 import ./mixing
 import ./overlay
+import ./removal
 import ./workshop
 
 pub data Offer { key id: Int, file: File, name: Text, picture: Frozen<Bitmap> }
@@ -32,6 +33,7 @@ pub action open_file(file: File) {
   gesture.cancel()
   mixing.keep_trial()
   overlay.close()
+  removal.close()
   @offers_made += 1
   @offer = Offer { id: @offers_made, file, name, picture: Frozen.of(picture) }
 }

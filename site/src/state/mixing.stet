@@ -31,8 +31,6 @@ pub fn add_color() {
   hand.choose_ink(ink)
 }
 
-pub fn remove_color(ink: Ink) { workshop.apply(:remove_color(ink)) }
-
 task keep_trial_on_leaving {
   loop {
     await workshop.wait_for_leaving()

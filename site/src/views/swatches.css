@@ -18,10 +18,5 @@
   box-shadow: inset 0 0 0 1px rgb(128 128 150 / 0.35), 0 0 0 2px var(--card), 0 0 0 4px var(--primary);
 }
 
-.transparent {
-  background: repeating-conic-gradient(#c9c8d6 0 25%, #fff 0 50%) 0 0 / 50% 50%;
-}
-
 .mixer { display: flex; align-items: center; gap: 0.6rem; margin-top: 0.3rem }
 .mixer input { flex: 1 }
-.hex { font-family: ui-monospace, monospace }

@@ -3,6 +3,7 @@ import ../rules/grid { Ink, clear }
 import ../rules/palette { Rgb }
 import ../state/hand
 import ../state/mixing
+import ../state/removal
 import ../state/shown
 import ../state/workshop
 
@@ -43,7 +44,7 @@ pub view Swatches() {
 }
 
 view Mixer(ink: Ink, color: Rgb) {
-  is_used = workshop.icon.uses(ink)
+  retouched_sides = workshop.icon.sides_retouched_in(ink)
 
   <div class="mixer">
     <input
@@ -60,14 +61,19 @@ view Mixer(ink: Ink, color: Rgb) {
       class="ghost icon"
       aria-label="Remove this color"
       data-tip="Remove this color"
-      disabled={is_used or workshop.icon.palette.colors.size == 1}
-      on.click={mixing.remove_color(ink)}
+      disabled={not workshop.icon.can_remove(ink)}
+      on.click={removal.begin(ink)}
     >
       <Icon name={icons.trash}/>
     </button>
   </div>
   <small class="muted">
     "Changing a color repaints every size."
-    if is_used { " This one is in use, so it can't be removed." }
+    if workshop.icon.palette.colors.size == 1 {
+      " The last color can't be removed."
+    } else if not retouched_sides.is_empty() {
+      " To remove this one, first release or repaint its retouches at "
+      "{retouched_sides.map(side => "{side} px").join(" and ")}."
+    }
   </small>
 }

@@ -1,0 +1,168 @@
+import test_tabs { BrowserTab, css, open_tab }
+import ./driving {
+  accept_import, accept_removal, blue, board, choose_png, choose_replacement, choose_size, drag,
+  open_blank, painted, red, white,
+}
+import ./rules/bitmap { Bitmap }
+import ./rules/pictures { flag }
+import ./rules/png_file
+
+with test_tabs
+
+const slate = "#7d86a8"
+const purple = "#9b6bf0"
+
+fn open_example(title: Str) -> BrowserTab {
+  tab = open_tab("/")
+  for label in ["New", "Example: {title}"] { tab.click(label) }
+
+  tab
+}
+
+fn open_imported(picture: Bitmap) -> BrowserTab {
+  tab = open_tab("/")
+  choose_png(tab, "a.png", png_file.encode(picture))
+  tab.click(accept_import)
+  tab
+}
+
+fn ask_to_remove(tab: BrowserTab, color: Str) {
+  tab.click(color)
+  tab.click("Remove this color")
+}
+
+fn expect_question(tab: BrowserTab, pixels: Str, choice: Str) {
+  expect tab.texts(css("dialog p")) == ["The original has {pixels} of this color."]
+  expect tab.texts(css("dialog input:checked ~ .hex")) == [choice]
+}
+
+// The palette's colors, which come after Transparent and before Add a color.
+fn swatches(tab: BrowserTab) -> List<Text> {
+  List.filled_by(tab.count(css(".swatches > *")) - 2, at => {
+    tab.attribute(css(".swatches > :nth-child({at + 2})"), "aria-label") else ""
+  })
+}
+
+fn count_of(tab: BrowserTab, color: Str) -> Int { painted(tab, color).words().list().size }
+
+test "case 1: a color's pixels go to the nearest swatch, as one step" {
+  tab = open_tab("/")
+  (colors, pixels) = (swatches(tab), painted(tab, slate))
+  ask_to_remove(tab, slate)
+  expect_question(tab, "30 pixels", blue)
+  expect tab.texts(css("dialog label")) == colors.filter(it => it != slate) + ["Transparent"]
+
+  tab.click(accept_removal)
+  expect swatches(tab) == colors.filter(it => it != slate) and count_of(tab, blue) == 59
+  tab.click("Undo")
+  expect swatches(tab) == colors and colors[3] == slate and tab.is_disabled("Undo")
+  expect painted(tab, slate) == pixels and count_of(tab, blue) == 29
+  tab.click("Redo")
+  expect swatches(tab).size == 11 and count_of(tab, blue) == 59
+  drag(tab, [(0, 0)])
+  expect painted(tab, blue).starts_with("0,0 ")
+}
+
+test "case 1: canceling changes nothing, and the next question starts afresh" {
+  tab = open_tab("/")
+  ask_to_remove(tab, slate)
+  choose_replacement(tab, red)
+  way = each("Cancel", "Close", "escape")
+  if way == "escape" { tab.press(way) } else { tab.click(way) }
+  expect tab.count(css("dialog")) == 0 and tab.attribute(slate, "aria-pressed") == "true"
+  expect tab.stored(:local, "icon") is none and tab.is_disabled("Undo")
+  tab.click("Remove this color")
+  expect_question(tab, "30 pixels", blue)
+}
+
+test "case 2: she can choose another swatch, and an unused color goes without a question" {
+  tab = open_example("Potion")
+  ask_to_remove(tab, "#b02a4f")
+  expect_question(tab, "73 pixels", "#8a5a44")
+  choose_replacement(tab, red)
+  tab.click(accept_removal)
+  expect count_of(tab, red) == 206
+  ask_to_remove(tab, "#4cb868")
+  expect tab.count(css("dialog")) == 0 and swatches(tab).size == 10
+}
+
+test "case 3: the original changes whichever size is open, and whatever the mirrors" {
+  tab = open_example("Mushroom")
+  choose_size(tab, 16)
+  for label in ["Mirror left and right", "Mirror top and bottom"] { tab.click(label) }
+
+  ask_to_remove(tab, "#c9d1e3")
+  expect_question(tab, "36 pixels", "#8fe0f5")
+  choose_replacement(tab, white)
+  tab.click(accept_removal)
+  expect tab.attribute(board, "viewBox") == "0 0 16 16" and tab.is_disabled("Release all")
+  if each(false, true) { tab.reload() }
+  choose_size(tab, 32)
+  expect count_of(tab, white) == 148 and swatches(tab).size == 11
+}
+
+test "case 4: a color can give way to Transparent, but the last one stays" {
+  tab = open_imported(flag())
+  pixels = painted(tab, "#ffcc00")
+  ask_to_remove(tab, "#008080")
+  choose_replacement(tab, "Transparent")
+  tab.click(accept_removal)
+  expect tab.count(css("#board .pixels path")) == 1 and painted(tab, "#ffcc00") == pixels
+  expect count_of(tab, "#ffcc00") == 70 and pixels.starts_with("19,11 ")
+  expect pixels.ends_with(" 25,20") and tab.attribute("Transparent", "aria-pressed") == "true"
+  tab.click("#ffcc00")
+  expect swatches(tab) == ["#ffcc00"] and tab.is_disabled("Remove this color")
+  expect tab.has_text(css("[aria-label=Palette]"), "The last color can't be removed.")
+}
+
+test "case 5: a tie goes to the lower hex number" {
+  tab = open_imported(Bitmap(3, 1, (x, _) => u32(0x303030ff - 0x10101000 * x)))
+  ask_to_remove(tab, "#202020")
+  expect_question(tab, "1 pixel", "#101010")
+  tab.click(accept_removal)
+  expect painted(tab, "#303030") == "14,15" and painted(tab, "#101010") == "15,15 16,15"
+}
+
+test "case 6: a swatch that looks the same keeps its pixels" {
+  tab = open_blank()
+  for place in [2, 5] {
+    tab.click("Add a color")
+    drag(tab, [(place, place)])
+  }
+
+  tab.click("Remove this color")
+  expect_question(tab, "1 pixel", purple)
+  choose_replacement(tab, white)
+  tab.click(accept_removal)
+  expect painted(tab, white) == "5,5" and painted(tab, purple) == "2,2" and swatches(tab).size == 13
+}
+
+test "a color that retouches use too stays until they're released or repainted" {
+  tab = open_blank()
+  tab.click(red)
+  for side in [32, 24, 12] {
+    choose_size(tab, side)
+    drag(tab, [(3, 3)])
+  }
+
+  expect tab.is_disabled("Remove this color")
+  expect tab.has_text(css("[aria-label=Palette]"), "repaint its retouches at 24 px and 12 px.")
+  tab.click("Release all")
+  expect tab.is_disabled("Remove this color")
+  choose_size(tab, 24)
+  tab.click(white)
+  drag(tab, [(3, 3)])
+  ask_to_remove(tab, red)
+  tab.click(accept_removal)
+  expect not swatches(tab).has(red) and painted(tab, white) == "3,3"
+}
+
+test "a dropped picture's dialog replaces the question" {
+  tab = open_tab("/")
+  tab.add_file("flag.png", "image/png", png_file.encode(flag()))
+  ask_to_remove(tab, slate)
+  tab.drop_files(css("dialog"), ["flag.png"])
+  expect tab.texts(css("dialog h2")) == ["Import a picture"]
+  tab.click("Cancel")
+  expect tab.count(css("dialog")) == 0 and tab.stored(:local, "icon") is none
+}
