@@ -1,10 +1,10 @@
 // A tab that the browser has frozen, or has kept for the Back button, can miss another's saves.
 import json
 import random
-import test_tabs { BrowserTab, css, open_blank_tab }
-import ./driving { accept_import, board, choose_png, choose_size }
-import ./rules/grid { Point, Side }
-import ./rules/icon { Dab, Icon }
+import test_tabs { BrowserTab, css, open_blank_tab, wait }
+import ./driving { accept_import, accept_removal, board, choose_replacement, choose_png, choose_size }
+import ./rules/grid { Ink, Point, Side }
+import ./rules/icon { Change, Dab, Icon }
 import ./rules/palette { Rgb }
 import ./rules/pictures { solid }
 import ./rules/png_file
@@ -171,4 +171,72 @@ test "an import that's meant for the original doesn't retouch a larger icon that
 
   expect saved_by(tab) == Sample.rocket.icon()
   expect tab.texts(css("dialog [aria-pressed=true]")) == ["32 × 32"]
+}
+
+// The rocket's slate has ink 4, and the blue that's nearest to it has 9.
+fn ask_to_remove_slate(tab: BrowserTab) {
+  tab.click("#7d86a8")
+  tab.click("Remove this color")
+}
+
+fn rocket_after(changes: [Change]) -> Icon {
+  var made = Sample.rocket.icon()
+  for change in changes { made.apply(change) }
+
+  made
+}
+
+fn corner(side: Side, ink: Ink) -> Change { :paint(side, [Dab { point: Point(0, 0), ink }]) }
+
+test "a removal keeps what was saved while its question was open" {
+  tab = open_behind(Sample.rocket.icon(), Sample.rocket.icon())
+  ask_to_remove_slate(tab)
+  newer = rocket_after([:set_color(9, teal), :set_color(13, teal), corner(48, 4), corner(24, 13)])
+  is_heard = each(false, true)
+  tab.store(:local, "icon", json.encode(newer), is_heard: is_heard)
+  if is_heard { expect tab.is_visible("The original has 31 pixels of this color.") }
+  tab.click(accept_removal)
+  saved = saved_by(tab)
+  expect saved.large.count(9) == 60 and saved.retouches == newer.retouches
+  expect saved.palette.colors == newer.palette.colors.filter((ink, _) => ink != 4)
+  tab.click("Undo")
+  expect saved_by(tab) == newer
+}
+
+test "a removal changes nothing, and says why, if another tab has got in its way" {
+  (newer, reason): (Icon, Str) = each(
+    (rocket_after([:replace_color(4, 1)]), "removed or replaced #7d86a8"),
+    (rocket_after([:replace_color(9, 1)]), "removed or replaced #3577d9"),
+    (rocket_after([:replace_color(4, 1), :set_color(4, teal)]), "removed or replaced #7d86a8"),
+    (rocket_after([:replace_color(9, 1), :set_color(9, teal)]), "removed or replaced #3577d9"),
+    (rocket_after([corner(24, 4)]), "used that color in a retouch"),
+    (Sample.potion.icon(), "replaced the icon"),
+  )
+  tab = open_behind(Sample.rocket.icon(), Sample.rocket.icon())
+  ask_to_remove_slate(tab)
+  is_heard = each(false, true)
+  tab.store(:local, "icon", json.encode(newer), is_heard: is_heard)
+  if not is_heard { tab.click(accept_removal) }
+  wait(1m)
+  expect tab.is_visible("Another tab has {reason}, so nothing was changed.")
+  expect saved_by(tab) == newer and tab.count(css("dialog")) == 0 and tab.is_disabled("Undo")
+}
+
+test "a color isn't removed for Transparent if another tab has made it the last one" {
+  var newer = blank.after(some(corner(32, 4)))
+  tab = open_behind(newer, newer)
+  ask_to_remove_slate(tab)
+  choose_replacement(tab, "Transparent")
+  for ink in blank.palette.colors.keys() { newer.apply(:remove_color(ink)) }
+
+  tab.store(:local, "icon", json.encode(newer), is_heard: false)
+  tab.click(accept_removal)
+  expect tab.is_visible("Another tab has removed every other color, so nothing was changed.")
+  expect saved_by(tab) == newer
+}
+
+test "a color that looked unused is asked about, if another tab has drawn with it" {
+  tab = open_behind(blank, blank.after(some(corner(32, 4))))
+  ask_to_remove_slate(tab)
+  expect tab.is_visible("The original has 1 pixel of this color.")
 }

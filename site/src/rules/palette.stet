@@ -120,6 +120,18 @@ pub fn Palette.includes(self, other: Palette) -> Bool {
   other.colors.all((ink, color) => @colors.get(ink) == color)
 }
 
+// Whether an ink is still the swatch that it was in an earlier palette. A removed color's ink goes
+// to the next one that's added, which comes last, so a swatch with a new color has to show that it
+// has kept its place.
+pub fn Palette.still_offers(self, ink: Ink, earlier: Palette) -> Bool {
+  if ink == clear { return true }
+  place = @colors.position(ink) else return false
+  old_place = earlier.colors.position(ink) else return false
+  onward = earlier.colors.keys()[old_place..].list()
+  not @colors.keys()[..place].any(other => onward.has(other))
+    and onward.any(other => @colors.get(other) == earlier.colors.get(other))
+}
+
 // Adds a color, or changes the one that has this ink.
 pub fn Palette.set(edit self, ink: Ink, color: Rgb) {
   claim if is_color(ink) { @colors.get(ink) == color }

@@ -47,3 +47,23 @@ test "the nearest other swatch goes by distance, then hex, then place" (levels: 
   nearest = Palette { colors: found }.nearest_other(u8(max_colors - own))
   expect nearest == max_colors - ranks.sorted()[0].2
 }
+
+test "a swatch outlasts a new color, but isn't the one that's added in its ink" {
+  ink: Ink = each(1, 11)
+  earlier = Palette.starter()
+  var palette = copy earlier
+  palette.remove(5)
+  palette.set(ink, teal)
+  expect palette.still_offers(ink, earlier)
+  palette.remove(ink)
+  expect not palette.still_offers(ink, earlier) and palette.still_offers(clear, earlier)
+  palette.set(ink, each(teal, earlier.colors[ink]))
+  expect not palette.still_offers(ink, earlier) and palette.still_offers(12, earlier)
+}
+
+test "the last swatch is taken for another if it has a new color" {
+  var palette = Palette.starter()
+  if each(false, true) { palette.remove(12) }
+  palette.set(12, teal)
+  expect not palette.still_offers(12, Palette.starter())
+}

@@ -1,11 +1,14 @@
 // Removing a color. If the original uses it, the icon isn't changed until she has said what takes
 // its place.
+import widgets/toasts
 import ../rules/grid { Ink }
+import ../rules/icon { Icon }
 import ./hand
 import ./mixing
 import ./workshop
 
-pub data Question { ink: Ink, replacement: Ink }
+// `seen` is the icon as the question last showed it.
+pub data Question { ink: Ink, replacement: Ink, seen: Icon }
 
 pub var question: Question? = none
 
@@ -13,7 +16,8 @@ pub fn begin(ink: Ink) {
   mixing.keep_trial()
   if not workshop.catch_up() or not workshop.icon.can_remove(ink) { return }
   if workshop.icon.large.has(ink) {
-    @question = Question { ink, replacement: workshop.icon.palette.nearest_other(ink) }
+    replacement = workshop.icon.palette.nearest_other(ink)
+    @question = Question { ink, replacement, seen: workshop.icon }
   } else {
     workshop.apply(:remove_color(ink))
   }
@@ -24,9 +28,41 @@ pub fn choose(replacement: Ink) {
 }
 
 pub fn accept() {
+  _ = workshop.catch_up()
+  review_question()
   asked = @question.take() else return
   workshop.apply(:replace_color(asked.ink, asked.replacement))
   hand.choose_ink(asked.replacement)
 }
 
 pub fn close() { @question = none }
+
+task follow_other_tabs {
+  restart on workshop.icon
+
+  review_question()
+}
+
+// The notice stays until it's dismissed, since she's likely to be in the other tab when it comes.
+fn review_question() {
+  edit asked = @question else return
+  if obstacle(asked, workshop.icon) is some(reason) {
+    close()
+    toasts.show("Another tab has {reason}, so nothing was changed.", kind: :warning, duration: 0s)
+  } else {
+    asked.seen = workshop.icon
+  }
+}
+
+fn obstacle(asked: Question, now: Icon) -> Text? {
+  if now.large.side != asked.seen.large.side { return "replaced the icon" }
+  for ink in [asked.ink, asked.replacement] {
+    if not now.palette.still_offers(ink, asked.seen.palette) {
+      return "removed or replaced {asked.seen.palette.colors[ink].hex()}"
+    }
+  }
+
+  if now.is_retouched_in(asked.ink) { return "used that color in a retouch" }
+  if not now.can_remove(asked.ink) { return "removed every other color" }
+  none
+}
