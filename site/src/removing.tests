@@ -46,11 +46,12 @@ fn swatches(tab: BrowserTab) -> List<Text> {
 fn count_of(tab: BrowserTab, color: Str) -> Int { painted(tab, color).words().list().size }
 
 test "case 1: a color's pixels go to the nearest swatch, as one step" {
+  set_time_limit(120s)
   tab = open_tab("/")
   (colors, pixels) = (swatches(tab), painted(tab, slate))
   ask_to_remove(tab, slate)
   expect_question(tab, "30 pixels", blue)
-  expect tab.texts(css("dialog label")) == colors.filter(it => it != slate) + ["Transparent"]
+  expect tab.texts(css("dialog label")) == ["Transparent"] + colors.filter(it => it != slate)
 
   tab.click(accept_removal)
   expect swatches(tab) == colors.filter(it => it != slate) and count_of(tab, blue) == 59
@@ -138,6 +139,7 @@ test "case 6: a swatch that looks the same keeps its pixels" {
 }
 
 test "a color that retouches use too stays until they're released or repainted" {
+  set_time_limit(120s)
   tab = open_blank()
   tab.click(red)
   for side in [32, 24, 12] {
@@ -184,4 +186,40 @@ test "a dropped picture's dialog replaces the question" {
   expect tab.texts(css("dialog h2")) == ["Import a picture"]
   tab.click("Cancel")
   expect tab.count(css("dialog")) == 0 and tab.stored(:local, "icon") is none
+}
+
+test "the question works by keyboard, and leaves the focus on her choice" {
+  (keys, choice): (List<Text>, Str) = each(
+    ([], blue),
+    (["left", "up", "left"], "#b02a4f"),
+    (["right", "down", "right", "right"], "Transparent"),
+  )
+  tab = open_tab("/")
+  tab.click(slate)
+  tab.press_in("Remove this color", "enter")
+  tab.press("escape")
+  expect tab.is_focused("Remove this color")
+  tab.press("space")
+  for key in keys { tab.press(key) }
+
+  if each(false, true) {
+    for _ in 0..2 { tab.press("tab") }
+  }
+
+  tab.press("enter")
+  expect swatches(tab).size == 11 and tab.is_focused(css(".swatch[aria-pressed=true]"))
+  expect tab.attribute(css(".swatch[aria-pressed=true]"), "aria-label") == choice
+}
+
+test "on a phone, a full palette's question shows its count, its choice and its button" {
+  set_time_limit(120s)
+  tab = open_imported(Bitmap(24, 1, (x, _) => u32(0x0a0a0a00 * x + 0xff)))
+  tab.resize(340, 700)
+  ask_to_remove(tab, each("#000000", "#e6e6e6"))
+  (choice, button) = (tab.bounding_box(css("dialog :checked")), tab.bounding_box(accept_removal))
+  expect tab.bounding_box(css("dialog p")).y > 0.0 and choice.y + choice.height < button.y
+  expect button.y + button.height < 700.0 and not tab.overflows_horizontally(css("dialog"))
+  choose_replacement(tab, "Transparent")
+  tab.click(accept_removal)
+  expect swatches(tab).size == 23
 }

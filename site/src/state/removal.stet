@@ -33,6 +33,9 @@ pub fn accept() {
   asked = @question.take() else return
   workshop.apply(:replace_color(asked.ink, asked.replacement))
   hand.choose_ink(asked.replacement)
+
+  // The button that had the focus may now be disabled, or gone.
+  Window.focus("swatch-{asked.replacement}")
 }
 
 pub fn close() { @question = none }

@@ -20,12 +20,12 @@ pub view RemovalDialog(question: Question) {
       <fieldset>
         <legend>"What takes its place?"</legend>
         <div class="choices">
+          <Choice ink={clear} color={none} is_chosen={question.replacement == clear}/>
           for ink, color in colors {
             if ink != question.ink {
               <Choice ink={ink} color={color} is_chosen={ink == question.replacement}/>
             }
           }
-          <Choice ink={clear} color={none} is_chosen={question.replacement == clear}/>
         </div>
       </fieldset>
     </form>

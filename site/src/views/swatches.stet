@@ -12,6 +12,7 @@ pub view Swatches() {
     <h2>"Palette"</h2>
     <div class="swatches">
       <button
+        id="swatch-{clear}"
         class="plain swatch transparent"
         aria-label="Transparent"
         data-tip="Transparent"
@@ -20,6 +21,7 @@ pub view Swatches() {
       ></button>
       for ink, color in shown.icon.palette.colors {
         <button
+          id="swatch-{ink}"
           class="plain swatch"
           style.background-color="{color.css()}"
           aria-label={color.hex()}
