@@ -3,8 +3,8 @@
 import json
 import random
 import test_tabs { BrowserTab, css, open_blank_tab }
-import ./driving { board, choose_size }
-import ./rules/grid { Point, Side }
+import ./driving { accept_removal, board, choose_replacement, choose_size }
+import ./rules/grid { Point, Side, clear }
 import ./rules/icon { Change, Dab, Icon }
 import ./rules/palette { Rgb }
 import ./rules/samples { Sample }
@@ -92,7 +92,37 @@ fn Session.recolor(edit self) {
   @expect_step(:set_color(ink, color))
 }
 
-type Errand = mirror_left_right | mirror_top_bottom | recolor | release_all | undo | undo_and_redo
+// A removal is the same as repainting each pixel and then removing the swatch, but is one step.
+fn Session.remove_color(edit self) {
+  colors = copy @icon.palette.colors
+  ink = pick(edit @dice, colors.keys())
+  @tab.click(colors[ink].hex())
+  if @icon.retouches.values().has(ink) {
+    expect @tab.is_disabled("Remove this color")
+    return
+  }
+
+  @tab.click("Remove this color")
+  points = @icon.large.points().filter(point => @icon.large.at(point) == ink)
+  choice = pick(edit @dice, [clear] + colors.keys().filter(other => other != ink))
+  if not points.is_empty() {
+    choose_replacement(@tab, colors.get(choice)?.hex() else "Transparent")
+    @tab.click(accept_removal)
+  }
+
+  @earlier.push(@icon)
+  @icon.apply(:paint(@icon.large.side, points.map(point => Dab { point, ink: choice })))
+  @icon.apply(:remove_color(ink))
+}
+
+type Errand =
+  | mirror_left_right
+  | mirror_top_bottom
+  | recolor
+  | release_all
+  | remove_color
+  | undo
+  | undo_and_redo
 
 fn Session.run(edit self, errand: Errand) {
   match errand {
@@ -109,6 +139,7 @@ fn Session.run(edit self, errand: Errand) {
       @tab.click("Release all")
       @expect_step(:release(@side, @icon.version(@side).points()))
     }
+    :remove_color => @remove_color()
     :undo => if @earlier.pop() is some(previous) {
       @tab.click("Undo")
       @icon = previous
