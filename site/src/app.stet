@@ -12,7 +12,7 @@ import ./state/gesture
 import ./state/intake
 import ./state/mixing
 import ./state/overlay
-import ./state/removal
+import ./state/removal { Question }
 import ./state/review
 import ./state/workshop
 import ./views/board { Board }
@@ -53,13 +53,15 @@ claim before workshop.apply(change) {
     :release(_, _) => Stroke.change returned change or Icon.full_release returned change
     :set_color(ink, _) =>
       Palette.free_ink returned some(ink) or mixing.end_trial returned some(change)
-    :remove_color(_) | :replace_color(_, _) | :rename(_) => true
+    :replace_color(_, _) => Question.change returned change
+    :remove_color(_) | :rename(_) => true
   }
 }
 
 // A step that depends on the icon is worked out after reading any other tab's work. For a stroke,
 // an import or a new color that's only tested, since the page also calls their rules as it draws.
 claim before flaws.mending(_, _) { workshop.catch_up returned true }
+claim before Question.change(_) { workshop.catch_up called }
 claim before filing.is_untouched(_) { workshop.catch_up called }
 
 claim never uses workshop.apply except [
@@ -83,6 +85,7 @@ claim never uses gesture.finish except [Board]
 claim never uses flaws.mending except [FlawList]
 claim never uses Icon.full_release except [RetouchBar]
 claim never uses intake.bring_in except [ImportDialog]
+claim never uses Question.change except [RemovalDialog]
 claim never uses mixing.try_color except [Swatches]
 
 view Page() {

@@ -2,7 +2,9 @@
 import json
 import random
 import test_tabs { BrowserTab, css, open_blank_tab, wait }
-import ./driving { accept_import, accept_removal, board, choose_replacement, choose_png, choose_size }
+import ./driving {
+  accept_import, accept_removal, board, choose_replacement, choose_png, choose_size,
+}
 import ./rules/grid { Ink, Point, Side }
 import ./rules/icon { Change, Dab, Icon }
 import ./rules/palette { Rgb }
@@ -194,7 +196,10 @@ test "a removal keeps what was saved while its question was open" {
   newer = rocket_after([:set_color(9, teal), :set_color(13, teal), corner(48, 4), corner(24, 13)])
   is_heard = each(false, true)
   tab.store(:local, "icon", json.encode(newer), is_heard: is_heard)
-  if is_heard { expect tab.is_visible("The original has 31 pixels of this color.") }
+  if is_heard {
+    expect tab.is_visible("The original has 31 pixels of this color.")
+  }
+
   tab.click(accept_removal)
   saved = saved_by(tab)
   expect saved.large.count(9) == 60 and saved.retouches == newer.retouches

@@ -72,6 +72,16 @@ pub fn Grid.has(self, ink: Ink) -> Bool {
 pub fn Grid.count(self, ink: Ink) -> Int { @points().count(point => @at(point) == ink) }
 
 pub fn Grid.replace(edit self, ink: Ink, replacement: Ink) {
+  claim @side == old @side
+  claim every point: Point {
+    @at(point)
+      == if point.is_within(@side) and (old self).at(point) == ink {
+        replacement
+      } else {
+        (old self).at(point)
+      }
+  }
+
   @rows = @rows.map(row => row.map(it => if it == ink { replacement } else { it }))
 }
 

@@ -167,6 +167,24 @@ spec fn is_painted_by(dabs: [Dab], was: Icon, now: Icon) -> Bool {
   }
 }
 
+// Both swatches are there, one is left to draw with, and no retouch needs the one that goes.
+spec fn may_replace(ink: Ink, replacement: Ink, icon: Icon) -> Bool {
+  icon.palette.colors.has(ink)
+    and icon.palette.offers(replacement)
+    and replacement != ink
+    and icon.palette.colors.size > 1
+    and every _, other in icon.retouches { other != ink }
+}
+
+// Just that ink's pixels have the replacement, and just its swatch has left the row.
+spec fn is_replaced_by(ink: Ink, replacement: Ink, was: Icon, now: Icon) -> Bool {
+  now.palette.colors.keys() == was.palette.colors.keys().filter(other => other != ink)
+    and every point: Point {
+      now.large.at(point)
+        == if was.large.at(point) == ink { replacement } else { was.large.at(point) }
+    }
+}
+
 // This is the only way to change an icon. It leaves out any part of a change that would break a
 // rule, such as paint in a color that another tab has just removed.
 pub fn Icon.apply(edit self, change: Change) {
@@ -213,14 +231,23 @@ pub fn Icon.apply(edit self, change: Change) {
     every point in points { not @retouches.has(Spot { side, point }) }
   }
 
+  claim if change is :replace_color(ink, replacement) {
+    if may_replace(ink, replacement, old self) {
+      is_replaced_by(ink, replacement, old self, self)
+    } else {
+      identical(self, old self)
+    }
+  }
+
   // Work on a small size never harms the large one.
   claim @large == old @large
     or (change is :paint(side, _) | :paint_with(side, _, _) and side == @large.side)
+    or change is :replace_color(_, _)
   claim @large.side == old @large.side
 
   // Drawing never changes a color, so a retouch keeps its look as well as its ink.
   claim identical(@palette, old @palette)
-    or change is :set_color(_, _) | :remove_color(_) | :paint_with(_, _, _)
+    or change is :set_color(_, _) | :remove_color(_) | :replace_color(_, _) | :paint_with(_, _, _)
 
   // An import may add colors, but never changes or removes one.
   claim if change is :paint_with(_, _, _) {
@@ -228,7 +255,7 @@ pub fn Icon.apply(edit self, change: Change) {
   }
 
   // A change to one color leaves the others as they were.
-  claim if change is :set_color(ink, _) | :remove_color(ink) {
+  claim if change is :set_color(ink, _) | :remove_color(ink) | :replace_color(ink, _) {
     differ_only_in(ink, old @palette, @palette)
   }
 
@@ -298,6 +325,25 @@ pub proof fn retouch_still_shows(icon: Icon, change: Change?, spot: Spot, ink: I
 
   claim if icon.after(change).version(spot.side) returns shown {
     shown.at(spot.point) == ink or (change is some(made) and aims_at(made, spot, icon.large.side))
+  }
+}
+
+// Whatever she asks to remove, a pixel of the original only looks different if its own swatch has
+// gone, and then it's her choice. No retouch looks different at all.
+pub proof fn removal_spares_other_work(icon: Icon, ink: Ink, replacement: Ink, point: Point) {
+  claim if icon.after(some(:replace_color(ink, replacement))) returns now {
+    if icon.large.at(point) == ink and not now.palette.offers(ink) {
+      now.palette.colors.get(now.large.at(point)) == icon.palette.colors.get(replacement)
+    } else {
+      now.palette.colors.get(now.large.at(point)) == icon.palette.colors.get(icon.large.at(point))
+    }
+  }
+
+  claim if icon.after(some(:replace_color(ink, replacement))) returns now {
+    every spot, kept in icon.retouches {
+      now.retouches.get(spot) == kept
+        and now.palette.colors.get(kept) == icon.palette.colors.get(kept)
+    }
   }
 }
 

@@ -86,6 +86,10 @@ pub fn Palette.nearest(self, color: Rgb) -> Ink {
 // The swatch that's most like this one, which mustn't be the only one.
 pub fn Palette.nearest_other(self, ink: Ink) -> Ink {
   require @colors.has(ink) and @colors.size > 1
+  claim result != ink and @colors.has(result)
+  claim every other, color in @colors {
+    other == ink or @colors[result].distance_to(@colors[ink]) <= color.distance_to(@colors[ink])
+  }
 
   var others = copy self
   others.remove(ink)

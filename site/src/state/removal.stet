@@ -2,13 +2,16 @@
 // its place.
 import widgets/toasts
 import ../rules/grid { Ink }
-import ../rules/icon { Icon }
+import ../rules/icon { Change, Icon }
 import ./hand
 import ./mixing
 import ./workshop
 
 // `seen` is the icon as the question last showed it.
 pub data Question { ink: Ink, replacement: Ink, seen: Icon }
+
+// The pixels and the swatch go in one change, so one Undo brings back both.
+pub fn Question.change(self) -> Change { :replace_color(@ink, @replacement) }
 
 pub var question: Question? = none
 
@@ -31,7 +34,7 @@ pub fn accept() {
   _ = workshop.catch_up()
   review_question()
   asked = @question.take() else return
-  workshop.apply(:replace_color(asked.ink, asked.replacement))
+  workshop.apply(asked.change())
   hand.choose_ink(asked.replacement)
 
   // The button that had the focus may now be disabled, or gone.
