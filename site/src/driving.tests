@@ -42,6 +42,8 @@ pub fn painted(tab: BrowserTab, color: Str, picture: Str = "#board") -> Text {
   pixels.sorted().map(((y, x)) => "{x},{y}").join(" ")
 }
 
+pub fn count_of(tab: BrowserTab, color: Str) -> Int { painted(tab, color).words().list().size }
+
 fn numbers_in(text: Str) -> List<Int> {
   text.bytes.split_where(letter => not letter.is_digit()).filter_map(it => it.utf8_lossy().to_int())
 }
@@ -51,8 +53,21 @@ pub const white = "#ffffff"
 pub const red = "#ef4b57"
 pub const yellow = "#ffdc5e"
 pub const blue = "#3577d9"
+pub const slate = "#7d86a8"
+
+// The palette's colors, which come after Transparent and before Add a color.
+pub fn swatches(tab: BrowserTab) -> List<Text> {
+  List.filled_by(tab.count(css(".swatches > *")) - 2, at => {
+    tab.attribute(css(".swatches > :nth-child({at + 2})"), "aria-label") else ""
+  })
+}
 
 pub const accept_import = css("dialog[aria-label=Import] .primary")
+
+pub fn ask_to_remove(tab: BrowserTab, color: Str) {
+  tab.click(color)
+  tab.click("Remove this color")
+}
 
 pub const accept_removal = css("dialog[aria-label='Remove a color'] .primary")
 

@@ -1,7 +1,7 @@
 import test_tabs { BrowserTab, css, open_tab }
 import ./driving {
-  accept_import, accept_removal, blue, board, choose_png, choose_replacement, choose_size, drag,
-  open_blank, painted, red, white,
+  accept_import, accept_removal, ask_to_remove, blue, board, choose_png, choose_replacement, choose_size,
+  count_of, drag, open_blank, painted, red, slate, swatches, white,
 }
 import ./rules/bitmap { Bitmap }
 import ./rules/pictures { flag }
@@ -9,7 +9,6 @@ import ./rules/png_file
 
 with test_tabs
 
-const slate = "#7d86a8"
 const purple = "#9b6bf0"
 
 fn open_example(title: Str) -> BrowserTab {
@@ -26,24 +25,10 @@ fn open_imported(picture: Bitmap) -> BrowserTab {
   tab
 }
 
-fn ask_to_remove(tab: BrowserTab, color: Str) {
-  tab.click(color)
-  tab.click("Remove this color")
-}
-
 fn expect_question(tab: BrowserTab, pixels: Str, choice: Str) {
   expect tab.texts(css("dialog p")) == ["The original has {pixels} of this color."]
   expect tab.texts(css("dialog input:checked ~ .hex")) == [choice]
 }
-
-// The palette's colors, which come after Transparent and before Add a color.
-fn swatches(tab: BrowserTab) -> List<Text> {
-  List.filled_by(tab.count(css(".swatches > *")) - 2, at => {
-    tab.attribute(css(".swatches > :nth-child({at + 2})"), "aria-label") else ""
-  })
-}
-
-fn count_of(tab: BrowserTab, color: Str) -> Int { painted(tab, color).words().list().size }
 
 test "case 1: a color's pixels go to the nearest swatch, as one step" {
   set_time_limit(120s)
