@@ -1,8 +1,13 @@
+import json
 import test_tabs { BrowserTab, css, open_tab, wait }
 import ./driving {
-  accept_removal, ask_to_remove, black, blue, board, choose_size, count_of, drag, painted, slate,
-  swatches,
+  accept_import, accept_removal, ask_to_remove, black, blue, board, choose_png, choose_size,
+  count_of, drag, painted, slate, swatches,
 }
+import ./rules/icon { Icon, repaint }
+import ./rules/pictures { flag }
+import ./rules/png_file
+import ./rules/sketches { speckles }
 
 with test_tabs
 
@@ -92,4 +97,111 @@ test "case 3: quick clicks on the board and on Undo each count" {
   expect painted(tab, black) == "2,2 5,5"
   double_click(tab, "Undo", each(Pace.all))
   expect tab.attribute(board, "viewBox") == "0 0 32 32" and painted(tab, black) == ""
+}
+
+// Each kind of control that goes, or comes to mean something else, once it's pressed.
+type Control =
+  | new_menu
+  | replace_question
+  | removal_question
+  | import_dialog
+  | export_dialog
+  | compare_dialog
+  | help_dialog
+  | backdrop
+  | notice
+  | unused_color
+  | one_fix
+  | group_fix
+
+// Brings up such a control, and gives each target that a press could be on.
+fn bring_up(tab: BrowserTab, control: Control) -> List<Text> {
+  match control {
+    :new_menu => {
+      tab.click("New")
+      ["Example: Potion", "Example: Mushroom"]
+    }
+    :replace_question => {
+      drag(tab, [(0, 0)])
+      start_from(tab, "Example: Potion")
+      ["Replace", "Cancel"]
+    }
+    :removal_question => {
+      ask_to_remove(tab, slate)
+      [accept_removal, "Cancel", "Close"]
+    }
+    :import_dialog => {
+      choose_png(tab, "flag.png", png_file.encode(flag()))
+      [accept_import, "Cancel"]
+    }
+    :export_dialog | :compare_dialog | :help_dialog => {
+      choose_size(tab, 16)
+      tab.click(match control {
+        :export_dialog => "Export"
+        :compare_dialog => "Compare"
+        else => "Help"
+      })
+
+      ["Close"]
+    }
+    :backdrop => {
+      ask_to_remove(tab, slate)
+      [css("dialog")]
+    }
+    :notice => {
+      choose_png(tab, "broken.png", "not a picture")
+      ["Dismiss"]
+    }
+    :unused_color => {
+      start_from(tab, "Blank, 32 × 32")
+      tab.click(green)
+      ["Remove this color"]
+    }
+    :one_fix => ["Fix 20, 16"]
+    :group_fix => {
+      noise = Icon.blank("", 32).after(repaint(speckles(32, 1)))
+      tab.store(:local, "icon", json.encode(noise))
+      ["Fix these stray pixels", "Fix these doubled corners"]
+    }
+  }
+}
+
+type Pointer = mouse | finger
+
+// Presses a place in the window, whatever is there.
+fn press_at(tab: BrowserTab, pointer: Pointer, x: F64, y: F64) {
+  front = css(if tab.count(css("dialog")) > 0 { "dialog" } else { "html" })
+  corner = tab.bounding_box(front)
+  match pointer {
+    :mouse => {
+      tab.point_at(front, x - corner.x, y - corner.y)
+      tab.pointer_down()
+      tab.pointer_up()
+    }
+    :finger => {
+      tab.finger_down(front, x - corner.x, y - corner.y)
+      tab.finger_up()
+    }
+  }
+}
+
+test "whatever its first half was on, a double click's second half leaves the icon alone" {
+  set_time_limit(300s)
+  tab = open_tab("/")
+
+  // On a tablet, the board is behind nearly every dialog.
+  tab.resize(820, 1180)
+  (control, pointer) = (each(Control.all), each(Pointer.all))
+  target = each(bring_up(tab, control))
+  tab.hover(target)
+  place = tab.bounding_box(target)
+  x = place.x + place.width / 2.0
+  y = place.y + if control == :backdrop { -20.0 } else { place.height / 2.0 }
+  before = tab.screen()
+  press_at(tab, pointer, x, y)
+  wait(300ms)
+  saved = tab.stored(:local, "icon")
+  expect tab.screen() != before
+  press_at(tab, pointer, x + 2.0, y - 1.0)
+  expect tab.stored(:local, "icon") == saved
 }

@@ -1,7 +1,7 @@
 import test_tabs { BrowserTab, css, open_tab }
 import ./driving {
-  accept_import, accept_removal, ask_to_remove, blue, board, choose_png, choose_replacement, choose_size,
-  count_of, drag, open_blank, painted, red, slate, swatches, white,
+  accept_import, accept_removal, ask_to_remove, blue, board, choose_png, choose_replacement,
+  choose_size, count_of, drag, open_blank, painted, red, slate, swatches, white,
 }
 import ./rules/bitmap { Bitmap }
 import ./rules/pictures { flag }
