@@ -7,6 +7,7 @@ import ./rules/icon { Icon }
 import ./rules/importing
 import ./rules/palette { Palette }
 import ./rules/stroke { Stroke }
+import ./state/clicks
 import ./state/filing
 import ./state/gesture
 import ./state/intake
@@ -91,6 +92,7 @@ claim never uses mixing.try_color except [Swatches]
 view Page() {
   <uploads.DropZone
     class="workshop"
+    on.pointerup={clicks.note_release(event)}
     on.keydown={commands.press(event)}
     on.files={if value.first() is some(file) { intake.open_file(file) }}
   >

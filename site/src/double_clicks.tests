@@ -1,8 +1,8 @@
 import json
-import test_tabs { BrowserTab, css, open_tab, wait }
+import test_tabs { BrowserTab, css, open_tab, role, wait }
 import ./driving {
   accept_import, accept_removal, ask_to_remove, black, blue, board, choose_png, choose_size,
-  count_of, drag, painted, slate, swatches,
+  count_of, drag, painted, point_at, slate, swatches,
 }
 import ./rules/icon { Icon, repaint }
 import ./rules/pictures { flag }
@@ -204,4 +204,39 @@ test "whatever its first half was on, a double click's second half leaves the ic
   expect tab.screen() != before
   press_at(tab, pointer, x + 2.0, y - 1.0)
   expect tab.stored(:local, "icon") == saved
+}
+
+test "a press on the uncovered board paints if it's a little later, or somewhere else" {
+  set_time_limit(120s)
+  tab = open_on_laptop()
+  ask_to_remove(tab, slate)
+  place = tab.bounding_box("Cancel")
+  (pointer, (pause, away)) = (each(Pointer.all), each((600ms, 0.0), (100ms, 40.0)))
+  press_at(tab, pointer, place.x + 20.0, place.y + 10.0)
+  wait(pause)
+  press_at(tab, pointer, place.x + 20.0, place.y + 10.0 + away)
+  expect tab.is_enabled("Undo")
+}
+
+test "both halves of a double click on the board count" {
+  set_time_limit(120s)
+  tab = open_on_laptop()
+  start_from(tab, "Blank, 32 × 32")
+  drag(tab, [(9, 9)])
+  for label in ["Mirror left and right", "Pick"] { tab.click(label) }
+
+  // The first half takes the color and hands back the brush, which the second paints with.
+  point_at(tab, 9, 9)
+  tab.double_click(board)
+  expect painted(tab, black) == "9,9 22,9"
+}
+
+test "colors can still be removed one after another, by pointer or by key" {
+  tab = open_on_laptop()
+  start_from(tab, "Blank, 32 × 32")
+  for color in [green, blue] { ask_to_remove(tab, color) }
+
+  for _ in 0..2 { tab.press_in(role(:button, "Remove this color"), "enter") }
+
+  expect swatches(tab).size == 8
 }

@@ -51,6 +51,10 @@ pub fn interrupt(source: Source) {
   if @current?.source == source { cancel() }
 }
 
+pub fn interrupt_pointer() {
+  if @current?.source is some(:pointer(_)) { cancel() }
+}
+
 pub fn cancel() { @current = none }
 
 // A stroke keeps its cursor, since the arrow keys go on from there.

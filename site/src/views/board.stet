@@ -20,8 +20,9 @@ pub view Board() {
       role="application"
       aria-label="The {side} pixel icon. Move with the arrow keys, and hold Space to draw."
       on.pointerdown={board_input.press(event)}
+      on.mousedown={board_input.count_press(event)}
       on.pointermove={board_input.drag(event)}
-      on.pointerup={gesture.finish(:pointer(event.id))}
+      on.pointerup={board_input.release(event)}
       on.pointercancel={gesture.interrupt(:pointer(event.id))}
       on.pointerleave={gesture.hide_cursor()}
       on.contextmenu={event.prevent_default()}

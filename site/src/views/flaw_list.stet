@@ -1,4 +1,5 @@
 import ../rules/flaws { Flaw, Kind }
+import ../state/clicks
 import ../state/review
 import ../state/workshop
 import ./marks { Legend }
@@ -38,12 +39,17 @@ view Group(kind: Kind) {
         }
       </ul>
       if @found.count(flaw => flaw.mend is not none) > 1 {
-        <button class="small" on.click={review.mend(@found)}>
+        <button class="small" on.click={fix(@found, event)}>
           "Fix these {kind.title.lower_ascii()}"
         </button>
       }
     }
   </div>
+}
+
+// A fix can bring other marks to the same place in the list.
+fn fix(chosen: [Flaw], click: PointerEvent) {
+  if clicks.take_single(click) { review.mend(chosen) }
 }
 
 view Row(flaw: Flaw) {
@@ -60,7 +66,7 @@ view Row(flaw: Flaw) {
     if flaw.mend is none {
       <span class="muted">{flaw.detail}</span>
     } else {
-      <button class="link" aria-label="Fix {place}" on.click={review.mend([flaw])}>"Fix"</button>
+      <button class="link" aria-label="Fix {place}" on.click={fix([flaw], event)}>"Fix"</button>
     }
   </li>
 }
