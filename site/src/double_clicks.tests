@@ -1,8 +1,8 @@
 import json
 import test_tabs { BrowserTab, css, open_tab, role, wait }
 import ./driving {
-  accept_import, accept_removal, ask_to_remove, black, blue, board, choose_png, choose_size,
-  count_of, drag, painted, point_at, slate, swatches,
+  Pointer, accept_import, accept_removal, ask_to_remove, black, blue, board, choose_png,
+  choose_size, count_of, drag, lift, painted, point_at, put_down, slate, swatches,
 }
 import ./rules/icon { Icon, repaint }
 import ./rules/pictures { flag }
@@ -166,23 +166,9 @@ fn bring_up(tab: BrowserTab, control: Control) -> List<Text> {
   }
 }
 
-type Pointer = mouse | finger
-
-// Presses a place in the window, whatever is there.
 fn press_at(tab: BrowserTab, pointer: Pointer, x: F64, y: F64) {
-  front = css(if tab.count(css("dialog")) > 0 { "dialog" } else { "html" })
-  corner = tab.bounding_box(front)
-  match pointer {
-    :mouse => {
-      tab.point_at(front, x - corner.x, y - corner.y)
-      tab.pointer_down()
-      tab.pointer_up()
-    }
-    :finger => {
-      tab.finger_down(front, x - corner.x, y - corner.y)
-      tab.finger_up()
-    }
-  }
+  put_down(tab, pointer, x, y)
+  lift(tab, pointer)
 }
 
 test "whatever its first half was on, a double click's second half leaves the icon alone" {

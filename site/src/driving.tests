@@ -21,6 +21,34 @@ pub fn drag(tab: BrowserTab, stops: [(Int, Int)]) {
   tab.pointer_up()
 }
 
+pub type Pointer = mouse | finger
+
+// These take a place in the window, whatever is there, as a hand does.
+pub fn put_down(tab: BrowserTab, pointer: Pointer, x: F64, y: F64) {
+  (front, right, down) = in_front(tab, x, y)
+  if pointer == :finger { return tab.finger_down(front, right, down) }
+  tab.point_at(front, right, down)
+  tab.pointer_down()
+}
+
+pub fn slide_to(tab: BrowserTab, pointer: Pointer, x: F64, y: F64) {
+  (front, right, down) = in_front(tab, x, y)
+  match pointer {
+    :mouse => tab.point_at(front, right, down)
+    :finger => tab.finger_move(front, right, down)
+  }
+}
+
+pub fn lift(tab: BrowserTab, pointer: Pointer) {
+  if pointer == :finger { tab.finger_up() } else { tab.pointer_up() }
+}
+
+fn in_front(tab: BrowserTab, x: F64, y: F64) -> (Text, F64, F64) {
+  front = css(if tab.count(css("dialog")) > 0 { "dialog" } else { "html" })
+  corner = tab.bounding_box(front)
+  (front, x - corner.x, y - corner.y)
+}
+
 pub fn choose_size(tab: BrowserTab, side: Int) {
   tab.click(css("[role=tab]", showing: "{side} px"))
 }
