@@ -1,4 +1,4 @@
-import test_tabs { BoundingBox, BrowserTab, css, open_tab }
+import test_tabs { BoundingBox, BrowserTab, css, open_tab, wait }
 import ./driving { Pointer, board, lift, painted, put_down, slide_to, swatches }
 
 with test_tabs
@@ -31,4 +31,59 @@ test "case 4: at the end of a tablet's page, a straight stroke erases just its r
   erased = pixels.filter(it => not kept.has(it))
   expect erased.sorted() == List.filled_by(30, index => "{9 + index},28").sorted()
   expect place.y < -300.0 and tab.bounding_box(board) == place
+}
+
+// All that can happen on the page between a press and its release.
+type Upset = fewer_marks | more_marks | first_retouch | pick | name_saved | wheel | keys | palm
+
+fn prepare(tab: BrowserTab, upset: Upset) {
+  match upset {
+    :fewer_marks => tab.click("Move")
+    :more_marks => for label in ["Mirror left and right", "Mirror top and bottom"] {
+      tab.click(label)
+    }
+    :first_retouch => {
+      for label in ["New", "Blank, 64 × 64", "Fill"] { tab.click(label) }
+
+      tab.press("2")
+    }
+    :pick => tab.click("Pick")
+    :name_saved => {
+      tab.store(:local, "icon", "unreadable")
+      tab.reload()
+      tab.type("Name", "Mine")
+    }
+    :wheel | :keys | :palm => {}
+  }
+}
+
+fn cause(tab: BrowserTab, upset: Upset) {
+  match upset {
+    :wheel => tab.scroll_by(css("html"), 0.0, -200.0)
+    :keys => for key in ["pageup", "home", "tab"] { tab.press(key) }
+    :palm => {
+      tab.finger_down(css(".tools h2", text: "Tools"), 5.0, 5.0, finger: 2)
+      tab.finger_move(css(".tools h2", text: "Tools"), 5.0, 150.0, finger: 2)
+    }
+    else => {}
+  }
+}
+
+test "whatever happens during a stroke, the board stays where it was pressed" {
+  set_time_limit(300s)
+  (upset, (width, height)) = (each(Upset.all), each((500, 1500), (700, 1100), (1100, 700)))
+  pointer: Pointer = if upset == :palm { :finger } else { :mouse }
+  tab = open_tab("/")
+  tab.resize(width, height)
+  prepare(tab, upset)
+  scroll_to_end(tab)
+  place = tab.bounding_box(board)
+  (x, y) = center_of(place, 3, 47)
+  put_down(tab, pointer, x, y)
+  expect tab.bounding_box(board) == place
+  cause(tab, upset)
+  (right, up) = center_of(place, 45, 45)
+  slide_to(tab, pointer, right, up)
+  wait(500ms)
+  expect tab.bounding_box(board) == place
 }
