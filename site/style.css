@@ -21,6 +21,13 @@
   background: var(--card);
 }
 
+/* The page mustn't scroll under a stroke. Where it can scroll, its scrollbar's room is kept meanwhile. */
+html:has(.workshop.dragging) { overflow: hidden }
+
+@media (width < 60rem) or (height < 34rem) {
+  html { scrollbar-gutter: stable }
+}
+
 .workshop.dropping { outline: none }
 
 .workshop.dropping::after {

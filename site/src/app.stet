@@ -92,6 +92,7 @@ claim never uses mixing.try_color except [Swatches]
 view Page() {
   <uploads.DropZone
     class="workshop"
+    class.dragging={gesture.is_dragging}
     on.pointerup={clicks.note_release(event)}
     on.keydown={commands.press(event)}
     on.files={if value.first() is some(file) { intake.open_file(file) }}

@@ -16,6 +16,7 @@ var current: Gesture? = none
 pub var cursor: Point? = none
 
 pub live is_drawing = @current is not none
+pub live is_dragging = @current?.source is some(:pointer(_))
 
 live canvas = workshop.icon.version(workshop.side)
 
@@ -30,7 +31,6 @@ pub live change: Change? = @drawn?.change(@canvas)
 pub fn begin(source: Source, point: Point, pen: Pen) {
   if @current is some(other) and other.source != source { return }
   @cursor = point
-  if pen.tool == :picker { return hand.choose_ink(@canvas.at(point)) }
   @current = Gesture { source, side: workshop.side, stroke: Stroke { pen, start: point } }
 }
 
@@ -43,16 +43,19 @@ pub fn move_to(source: Source, point: Point) {
 
 pub fn finish(source: Source) {
   if @current?.source != source { return }
-  if workshop.catch_up() and @drawn is some(drawn) { workshop.apply(drawn.change(@canvas)) }
+
+  // Pick waits for the release too, since another color or tool can change the page's height.
+  if @drawn is some(drawn) and drawn.pen.tool == :picker {
+    hand.choose_ink(@canvas.at(drawn.start))
+  } else if workshop.catch_up() and @drawn is some(drawn) {
+    workshop.apply(drawn.change(@canvas))
+  }
+
   @current = none
 }
 
 pub fn interrupt(source: Source) {
   if @current?.source == source { cancel() }
-}
-
-pub fn interrupt_pointer() {
-  if @current?.source is some(:pointer(_)) { cancel() }
 }
 
 pub fn cancel() { @current = none }

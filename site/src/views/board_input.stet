@@ -24,7 +24,7 @@ pub fn press(event: PointerEvent) {
 // A mouse may be set to double-click slowly, which only shows in the mousedown after its press.
 pub fn count_press(event: PointerEvent) {
   if event.click_count != 2 { return clicks.forget_release() }
-  if clicks.has_first_half { gesture.interrupt_pointer() }
+  if clicks.has_first_half and gesture.is_dragging { gesture.cancel() }
 }
 
 pub fn drag(event: PointerEvent) { gesture.move_to(:pointer(event.id), pixel_at(event)) }

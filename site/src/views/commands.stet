@@ -46,6 +46,9 @@ pub fn press(event: KeyEvent) {
   // In the middle of a stroke, the only command is to drop it.
   if gesture.is_drawing {
     if event.key == "Escape" { gesture.cancel() }
+
+    // Tab would scroll to the next control, and slide the board under the pointer.
+    if event.key == "Tab" and gesture.is_dragging { event.prevent_default() }
     return
   }
 

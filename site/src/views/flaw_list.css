@@ -1,5 +1,10 @@
 section { outline: none }
 
+/* Here the whole page scrolls, so a list that changed its height could slide the board under a stroke. */
+@media (width < 60rem) {
+  section { height: 30rem; overflow-y: auto }
+}
+
 .group { display: grid; gap: 0.25rem }
 .group > :not(label) { margin-inline-start: 1.5rem }
 

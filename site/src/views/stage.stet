@@ -11,8 +11,18 @@ import ./retouch_bar { RetouchBar }
 import ./tool_labels { hint_for }
 
 pub view Stage() {
+  var has_warning = workshop.is_unreadable
+
+  // The warning is above the board, so it neither comes nor goes during a stroke.
+  task follow_warning {
+    run while not gesture.is_drawing
+    restart on workshop.is_unreadable
+
+    @has_warning = workshop.is_unreadable
+  }
+
   <main class="stage">
-    if workshop.is_unreadable {
+    if @has_warning {
       <p class="alert warning" role="alert">
         "The icon that was saved in this browser couldn't be read, so here's the example."
       </p>
