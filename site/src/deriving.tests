@@ -1,6 +1,6 @@
-import test_tabs { css, open_blank_tab }
-import ./driving { black, choose_size, drag, open_blank, painted, red, white }
-import ./rules/grid { Point }
+import test_tabs { BrowserTab, css, open_blank_tab, open_tab }
+import ./driving { black, blue, choose_size, drag, open_blank, painted, red, white, yellow }
+import ./rules/grid { Point, Side }
 import ./rules/shapes
 
 with test_tabs
@@ -40,4 +40,57 @@ test "a saved icon keeps its retouch, and the rest of its rim is derived afresh"
   tab.click("Release")
   drag(tab, [(5, 0)])
   expect painted(tab, red) == "" and painted(tab, black) == rim(16).join(" ")
+}
+
+fn pixels_of(tab: BrowserTab, color: Str) -> List<Point> {
+  painted(tab, color).words().map(pixel => {
+    numbers = pixel.split(',').filter_map(it => it.to_int())
+    Point(numbers[0], numbers[1])
+  })
+}
+
+fn choose(tab: BrowserTab, labels: [Str]) {
+  for label in labels { tab.click(label) }
+}
+
+fn open_on_blue(side: Side) -> BrowserTab {
+  tab = open_tab("/")
+  choose(tab, ["New", "Blank, {side} × {side}", "Fill", blue])
+  drag(tab, [(0, 0)])
+  tab
+}
+
+test "case 5: a triangle's outline keeps its filling from the background" {
+  tab = open_on_blue(32)
+  choose(tab, ["Line", black])
+  for (from, to) in [((16, 8), (24, 23)), ((24, 23), (9, 23)), ((9, 23), (16, 8))] {
+    drag(tab, [from, to])
+  }
+
+  choose(tab, ["Fill", yellow])
+  drag(tab, [(16, 18)])
+  for side in [24, 16, 12] {
+    choose_size(tab, side)
+    (filling, ground) = (pixels_of(tab, yellow), pixels_of(tab, blue))
+    expect filling.filter(point => point.beside().any(it => ground.has(it))) == []
+    expect side == 12 or not filling.is_empty()
+  }
+}
+
+test "case 7: a highlight leaves a bold outline whole" {
+  tab = open_tab("/")
+  choose(tab, ["New", "Blank, 48 × 48", "Box", "Width 3"])
+  drag(tab, [(9, 9), (38, 38)])
+  choose(tab, ["Fill", red])
+  drag(tab, [(24, 24)])
+  (tool, end) = each(("Box", (36, 36)), ("Line", (36, 11)))
+  choose(tab, [tool, white, "Width 1"])
+  drag(tab, [(11, 11), end])
+  for side in [32, 24, 16] {
+    choose_size(tab, side)
+    inside = pixels_of(tab, red) + pixels_of(tab, white)
+    opaque = Set.of(inside + pixels_of(tab, black))
+    expect inside.filter(point => not point.beside().all(it => opaque.has(it))) == []
+    expect pixels_of(tab, red).has(Point(side / 2, side / 2))
+  }
 }
