@@ -329,3 +329,93 @@ test "a circle has its doubled corners thinned on a background, just as it does 
   expect every_size(outlined(32, circle, white, dark, red))
     == every_size(outlined(32, circle, clear, dark, red)).map(small => filled(small, white))
 }
+
+type Figure = triangle | box | oval
+
+// A figure's middle line, which keeps this far from the board's edges.
+fn draw_spine(figure: Figure, side: Side, margin: Int, edit dice: random.Rng) -> List<Point> {
+  room = side - 2 * margin
+  stops = List.filled_by(3, _ => Point(margin + dice.below(room), margin + dice.below(room)))
+  match figure {
+    :triangle => shapes.trail(stops + [stops[0]])
+    :box => shapes.box(stops[0], stops[1])
+    :oval => shapes.oval(stops[0], stops[1])
+  }
+}
+
+fn widened(spine: [Point], width: Int) -> List<Point> {
+  (before, after) = ((width - 1) / 2, width / 2)
+  spine.flat_map(it => shapes.block(it.moved(-before, -before), it.moved(after, after)))
+}
+
+// What can be reached from the rim, or from this far inside it, without crossing the line.
+fn outside_of(grid: Grid, line: Ink, margin: Int) -> Set<Point> {
+  var reached = Set<Point>(), waiting = inset_box(grid.side, margin)
+  while waiting.pop() is some(point) {
+    if not point.is_within(grid.side) or grid.at(point) == line or reached.has(point) { continue }
+    reached.add(point)
+    waiting.extend(point.beside())
+  }
+
+  reached
+}
+
+// The small pixels that can be reached from outside, though they aren't the ground or lie wholly
+// within the outline.
+fn leaks(large: Grid, small: Grid, ground: Ink, line: Ink, margin: Int) -> List<Point> {
+  outside = outside_of(large, line, margin)
+  scale = Scale { large: large.side, small: small.side }
+  outside_of(small, line, margin).keys().filter(cell => {
+    small.at(cell) != ground
+      or scale.points_under(cell).all(it => large.at(it) != line and not outside.has(it))
+  })
+}
+
+fn draw_lighter(than: Ink, edit dice: random.Rng) -> Ink {
+  lighter = starter.colors.keys().filter(it => is_darker(than, it))
+  lighter[dice.below(lighter.size)]
+}
+
+// A panel is a flat area that isn't the background. This one has a frame in the outline's color.
+type Setting = transparent | background | panel
+
+test "neither a filling nor a highlight opens an outline that's darker than all beside it" (
+  original: Original,
+  line: StarterColor,
+  seed: u32,
+) {
+  set_time_limit(120s)
+  if line == white { return }
+  side = large_sides[original]
+  var dice = random.new(seed)
+  for setting in Setting.all {
+    ground = if setting == :transparent { clear } else { draw_lighter(line, edit dice) }
+    margin = if setting == :panel { side / 4 + 2 } else { 0 }
+    for figure in Figure.all {
+      var large = filled(Grid.blank(side), ground)
+      paint(
+        edit large,
+        widened(draw_spine(figure, side, margin, edit dice), 1 + dice.below(4)),
+        line,
+      )
+      if setting == :background and background.of(large) != ground { continue }
+
+      outside = outside_of(large, line, 0)
+      inside = large.points().filter(it => large.at(it) != line and not outside.has(it))
+      if dice.chance(0.8) { paint(edit large, inside, draw_lighter(line, edit dice)) }
+
+      // The highlight runs along the outline's inner edge, down to a row that may be off the board.
+      (highlight, end) = (draw_lighter(line, edit dice), dice.below(3 * side) - side)
+      edge =
+        inside.filter(point => point.y < end and point.beside().any(it => large.at(it) == line))
+      is_inside = Set.of(inside)
+      paint(edit large, widened(edge, 1 + dice.below(2)).filter(it => is_inside.has(it)), highlight)
+
+      if setting == :panel { paint(edit large, inset_box(side, 0), line) }
+      for small in every_size(large) {
+        found = leaks(large, small, ground, line, if setting == :panel { 1 } else { 0 })
+        expect (setting, figure, small.side, found) == (setting, figure, small.side, [])
+      }
+    }
+  }
+}
