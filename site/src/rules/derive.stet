@@ -3,6 +3,7 @@
 import ./background
 import ./corners
 import ./grid { Grid, Ink, Point, Side, clear }
+import ./outlines { Draft }
 import ./palette { Palette }
 import ./scale { Scale }
 import ./thin_lines
@@ -26,19 +27,14 @@ pub fn derive(large: Grid, side: Side, palette: Palette) -> Grid {
   proved require keeps_to(large, palette)
   claim result.side == side and keeps_to(result, palette)
 
-  scale = Scale { large: large.side, small: side }
-  var small = Grid.blank(side), lines = List<(Point, Int)>()
-  for cell in small.points() {
-    invariant small.side == side and keeps_to(small, palette)
-
-    winner = decide(large, scale, cell, palette)
-    small.set(cell, winner.ink)
-    if winner.votes.line > 0 { lines.push((cell, winner.votes.area)) }
-  }
+  var draft = vote(large, side, palette)
+  draft.close_gaps()
+  var small = take draft.small
 
   // A slanted line claims each cell that it clips, which doubles its corners. The cells that it
   // covers least are the first to be given back.
-  for (cell, _) in lines.sorted_by(((cell, area)) => (area, corners.outermost_first(cell, side))) {
+  lines = draft.lines
+  for cell in lines.keys().sorted_by(it => (lines[it], corners.outermost_first(it, side))) {
     invariant small.side == side and keeps_to(small, palette)
 
     if corners.ink_behind(small, cell) is some(ink) { small.set(cell, ink) }
@@ -47,18 +43,38 @@ pub fn derive(large: Grid, side: Side, palette: Palette) -> Grid {
   small
 }
 
-fn decide(large: Grid, scale: Scale, cell: Point, palette: Palette) -> Candidate {
+fn vote(large: Grid, side: Side, palette: Palette) -> Draft {
   proved require keeps_to(large, palette)
-  claim palette.offers(result.ink)
 
-  standing = candidates(large, scale, cell, palette)
+  (scale, cutout) = (Scale { large: large.side, small: side }, background.removed(large))
+  var draft = Draft { large, cutout, palette, scale, small: Grid.blank(side) }
+  for cell in draft.small.points() {
+    standing = candidates(large, scale, cell, palette)
+    winner = decide(standing, large, scale, cell, palette)
+    draft.small.set(cell, winner.ink)
+    if winner.votes.line > 0 { draft.lines[cell] = winner.votes.area }
+    if standing.size > 1 { draft.contested.push(cell) }
+  }
+
+  draft
+}
+
+fn decide(
+  standing: [Candidate],
+  large: Grid,
+  scale: Scale,
+  cell: Point,
+  palette: Palette,
+) -> Candidate {
+  claim standing.has(result)
+
   winner = elect(standing, palette)
   if not cell.is_on_rim(scale.small) or background.of(large) != winner.ink { return winner }
 
   // A narrow margin of background votes as if it were the outline, so it gives way to a real one.
-  outlines =
+  frames =
     standing.filter(it => background.yields_to(it.ink, winner.ink, cell, large, scale, palette))
-  if outlines.is_empty() { winner } else { elect(outlines, palette) }
+  if frames.is_empty() { winner } else { elect(frames, palette) }
 }
 
 // A tie goes to the darker color and never depends on position, so a mirrored icon stays mirrored.

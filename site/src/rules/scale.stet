@@ -9,8 +9,8 @@ pub fn Scale.cell_width(self) -> Int { Int(@large).ceil_div(@small) }
 
 pub fn Scale.points_under(self, cell: Point) -> List<Point> {
   var points = List<Point>()
-  for y in cell.y * @large / @small..((cell.y + 1) * @large).ceil_div(@small) {
-    for x in cell.x * @large / @small..((cell.x + 1) * @large).ceil_div(@small) {
+  for y in (cell.y * @large).floor_div(@small)..((cell.y + 1) * @large).ceil_div(@small) {
+    for x in (cell.x * @large).floor_div(@small)..((cell.x + 1) * @large).ceil_div(@small) {
       points.push(Point(x, y))
     }
   }

@@ -1,0 +1,118 @@
+// Each cell is voted on by itself, so a line can lose both of the cells that it runs between. That
+// leaves a gap, where its filling meets the ground. This gives the line one of the two back.
+import ./corners
+import ./grid { Grid, Ink, Point, clear }
+import ./palette { Palette }
+import ./scale { Scale }
+
+// A small icon whose cells have been voted on.
+pub data Draft {
+  large: Grid,
+  // The original with its background removed, so all that's outside its shapes is transparent.
+  cutout: Grid,
+  palette: Palette,
+  scale: Scale,
+  small: Grid,
+  // The cells that went to a line and not to a flat area, and how much of each the line covers.
+  lines: Map<Point, Int> = Map(),
+  // The cells that have more than one ink under them, since a line can only be lost in those.
+  contested: List<Point> = [],
+}
+
+// Every gap is found before any is closed, so a mirrored icon stays mirrored.
+pub fn Draft.close_gaps(edit self) {
+  gaps = @contested.filter_map(cell => @lost_line(cell).map(ink => (cell, ink)))
+  for (cell, ink) in gaps {
+    @small.set(cell, ink)
+    @lines[cell] = @area_of(ink, cell)
+  }
+}
+
+// The darkest line that's missing between this cell and one beside it, and belongs in this one.
+fn Draft.lost_line(self, cell: Point) -> Ink? {
+  var lost = List<Ink>()
+  for other in cell.beside() {
+    for (ground, inner) in [(cell, other), (other, cell)] {
+      if not @is_ground_for(ground, inner) { continue }
+      for ink in Set.of(@scale.points_under(cell).map(point => @cutout.at(point))) {
+        if @may_return(ink, ground, inner)
+            and @divides(ink, ground, inner)
+            and @fit(ink, cell) >= @fit(ink, other) {
+          lost.push(ink)
+        }
+      }
+    }
+  }
+
+  lost.max_by(ink => (@palette.darkness(ink), ink))
+}
+
+// A shape is drawn on the outside, or on a flat area that goes on for another cell. But nothing
+// that's inside a shape takes the place of its silhouette.
+fn Draft.is_ground_for(self, ground: Point, inner: Point) -> Bool {
+  if @is_outside(ground) { return true }
+  beyond = ground.moved(ground.x - inner.x, ground.y - inner.y)
+  @small.at(beyond) == @small.at(ground)
+    and not @lines.has(beyond)
+    and not [ground, inner].any(cell => @is_silhouette(cell))
+}
+
+fn Draft.may_return(self, ink: Ink, ground: Point, inner: Point) -> Bool {
+  @is_darkest(ink, [@small.at(ground), @small.at(inner)])
+}
+
+// Whether the ink borders the ground under these two cells, and either cuts it in two or cuts it
+// off from what the inner cell shows.
+fn Draft.divides(self, ink: Ink, ground: Point, inner: Point) -> Bool {
+  points = @scale.points_under(ground) + @scale.points_under(inner)
+  is_outside = @is_outside(ground)
+  grounds = points.filter(point => {
+    @large.at(point) == @small.at(ground) or (is_outside and @cutout.at(point) == clear)
+  })
+
+  if not grounds.any(point => point.beside().any(it => @cutout.at(it) == ink)) { return false }
+  reached = joined_to(grounds[0], points.filter(point => @cutout.at(point) != ink))
+  grounds.any(it => not reached.has(it)) or not @sources(inner).any(it => reached.has(it))
+}
+
+// The points that are joined to `start` by their edges, or by those of others among them.
+fn joined_to(start: Point, take points: List<Point>) -> List<Point> {
+  var joined = List<Point>(), waiting: List<Point> = [start]
+  while waiting.pop() is some(point) {
+    place = points.find(point) else continue
+    joined.push(points.swap_remove(place))
+    waiting.extend(point.beside())
+  }
+
+  joined
+}
+
+// A line belongs in the cell that it covers more of, or else in the one that's nearer the middle.
+fn Draft.fit(self, ink: Ink, cell: Point) -> (Int, (Int, Int)) {
+  (@area_of(ink, cell), corners.outermost_first(cell, @small.side))
+}
+
+fn Draft.area_of(self, ink: Ink, cell: Point) -> Int {
+  covered = @scale.points_under(cell).filter(point => @cutout.at(point) == ink)
+  covered.sum(point => @scale.shared_area(point, cell))
+}
+
+// The original's pixels that a cell shows.
+fn Draft.sources(self, cell: Point) -> List<Point> {
+  @scale.points_under(cell).filter(point => @large.at(point) == @small.at(cell))
+}
+
+// The cells beyond the board's edges are outside too.
+fn Draft.is_outside(self, cell: Point) -> Bool {
+  ink = @small.at(cell)
+  ink == clear
+    or (ink == @large.at(Point(0, 0)) and @sources(cell).any(point => @cutout.at(point) == clear))
+}
+
+fn Draft.is_silhouette(self, cell: Point) -> Bool {
+  @sources(cell).any(point => point.beside().any(it => @cutout.at(it) == clear))
+}
+
+fn Draft.is_darkest(self, ink: Ink, others: [Ink]) -> Bool {
+  others.all(other => @palette.darkness(ink) > @palette.darkness(other))
+}
