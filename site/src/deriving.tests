@@ -1,14 +1,19 @@
 import test_tabs { BrowserTab, css, open_blank_tab, open_tab }
-import ./driving { black, blue, choose_size, drag, open_blank, painted, red, white, yellow }
+import ./driving {
+  black, blue, choose_size, count_of, drag, open_blank, painted, red, white, yellow,
+}
 import ./rules/grid { Point, Side }
+import ./rules/icon { Icon }
 import ./rules/shapes
 
 with test_tabs
 
-// A size's outermost rows and columns, as `painted` lists them.
-fn rim(side: Int) -> List<Text> {
-  shapes.box(Point(0, 0), Point(side - 1, side - 1)).map(point => "{point.x},{point.y}")
+fn inset_box(side: Int, margin: Int) -> List<Point> {
+  shapes.box(Point(margin, margin), Point(side - 1 - margin, side - 1 - margin))
 }
+
+// A size's outermost rows and columns, as `painted` lists them.
+fn rim(side: Int) -> List<Text> { inset_box(side, 0).map(point => "{point.x},{point.y}") }
 
 test "a box near the edge is still in the smaller sizes once the background is filled" {
   tab = open_blank()
@@ -74,6 +79,23 @@ test "case 5: a triangle's outline keeps its filling from the background" {
     (filling, ground) = (pixels_of(tab, yellow), pixels_of(tab, blue))
     expect filling.filter(point => point.beside().any(it => ground.has(it))) == []
     expect side == 12 or not filling.is_empty()
+  }
+}
+
+test "case 6: a white box of Width 2 is a closed box at every size" {
+  (original, from, to) = each((32, 5, 25), (64, 9, 53))
+  tab = open_on_blue(original)
+  choose(tab, ["Box", white, "Width 2"])
+  drag(tab, [(from, from), (to, to)])
+  for side in Icon.blank("", original).sides()[1..] {
+    choose_size(tab, side)
+
+    // Its four sides are straight and alike, so one row says where every white pixel belongs.
+    whites = pixels_of(tab, white)
+    margins = whites.filter(it => it.y == side / 2 and it.x < side / 2).map(it => it.x)
+    expect 1 <= margins.size <= 2 and margins.all(it => 0 < it < side / 4)
+    expect Set.of(whites) == Set.of(margins.flat_map(margin => inset_box(side, margin)))
+    expect count_of(tab, blue) == side * side - whites.size
   }
 }
 
