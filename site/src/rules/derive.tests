@@ -419,3 +419,70 @@ test "neither a filling nor a highlight opens an outline that's darker than all 
     }
   }
 }
+
+test "on a plain ground, a straight line shows all along it, whatever its width and place" {
+  set_time_limit(120s)
+  (side, ground, width) = (each(large_sides), each(clear, white, dark), each(2..=5))
+  for first in 0..=side - width {
+    is_upright = first % 3 == 0
+    var large = filled(Grid.blank(side), ground)
+    band = large.points().filter(it => first <= across(it, is_upright) < first + width)
+    paint(edit large, band, red)
+    for small in every_size(large) {
+      shown = small.points().filter(it => small.at(it) == red)
+      places = Set.of(shown.map(it => across(it, is_upright)))
+      expect 1 <= places.size <= width * small.side / side + 2
+      expect shown.size == places.size * small.side
+    }
+  }
+}
+
+test "on a plain background, an outline of any color and width stays closed" (
+  original: Original,
+  ground: StarterColor,
+  seed: u32,
+) {
+  set_time_limit(120s)
+  side = large_sides[original]
+  var dice = random.new(seed)
+  for width in 1..=4 {
+    lines = starter.colors.keys().filter(it => it != ground)
+    line = lines[dice.below(lines.size)]
+    for figure in Figure.all {
+      var large = filled(Grid.blank(side), ground)
+      spine = draw_spine(figure, side, side / 8 + 2, edit dice)
+      paint(edit large, widened(spine, width), line)
+      for small in every_size(large) {
+        found = leaks(large, small, ground, line, 0)
+        expect (figure, small.side, found) == (figure, small.side, [])
+        expect small.has(line) or is_dot(spine, side, small.side)
+      }
+    }
+  }
+}
+
+// Whether the points all lie within two small pixels of each other.
+fn is_dot(points: [Point], large: Side, small: Side) -> Bool {
+  points.all(a => points.all(b => max(a.x - b.x, a.y - b.y) * small < 2 * large))
+}
+
+test "on a plain background, a slanted line of any color and width stays in one piece" (
+  original: Original,
+  ground: StarterColor,
+  line: StarterColor,
+  seed: u32,
+) {
+  set_time_limit(120s)
+  if line == ground { return }
+  side = large_sides[original]
+  var dice = random.new(seed)
+  for width in 1..=4 {
+    // It runs from the top edge to the bottom one, so a break would let the two sides meet.
+    (top, bottom) = (8 + dice.below(side - 16), 8 + dice.below(side - 16))
+    var large = filled(Grid.blank(side), ground)
+    paint(edit large, widened(shapes.line(Point(top, 0), Point(bottom, side - 1)), width), line)
+    for small in every_size(large) {
+      expect not shapes.region(small, Point(0, 0)).has(Point(small.side - 1, 0))
+    }
+  }
+}
