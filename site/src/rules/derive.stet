@@ -28,7 +28,10 @@ pub fn derive(large: Grid, side: Side, palette: Palette) -> Grid {
   claim result.side == side and keeps_to(result, palette)
 
   var draft = vote(large, side, palette)
-  draft.close_gaps()
+
+  // Darker lines come last, so that no other can open them again.
+  draft.close_gaps(:any_line)
+  draft.close_gaps(:darker_line)
   var small = take draft.small
 
   // A slanted line claims each cell that it clips, which doubles its corners. The cells that it

@@ -486,3 +486,11 @@ test "on a plain background, a slanted line of any color and width stays in one 
     }
   }
 }
+
+test "a light outline that's one small pixel wide shows around a filling too" {
+  var large = filled(Grid.blank(32), blue)
+  paint(edit large, shapes.block(Point(5, 5), Point(26, 26)), white)
+  filling = each(red, dark)
+  paint(edit large, shapes.block(Point(7, 7), Point(24, 24)), filling)
+  expect rows_of(shrink(large, 16)) == rows_of(outlined(16, inset_box(16, 3), blue, white, filling))
+}

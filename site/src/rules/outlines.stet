@@ -1,5 +1,5 @@
-// Each cell is voted on by itself, so a line can lose both of the cells that it runs between. That
-// leaves a gap, where its filling meets the ground. This gives the line one of the two back.
+// Each cell is voted on by itself, so a line can lose both of the cells that it runs between. It then
+// vanishes there, or lets its filling meet the ground. This gives the line one of the two back.
 import ./corners
 import ./grid { Grid, Ink, Point, clear }
 import ./palette { Palette }
@@ -19,9 +19,12 @@ pub data Draft {
   contested: List<Point> = [],
 }
 
+// Which lines may close their gaps.
+pub type Round = any_line | darker_line
+
 // Every gap is found before any is closed, so a mirrored icon stays mirrored.
-pub fn Draft.close_gaps(edit self) {
-  gaps = @contested.filter_map(cell => @lost_line(cell).map(ink => (cell, ink)))
+pub fn Draft.close_gaps(edit self, round: Round) {
+  gaps = @contested.filter_map(cell => @lost_line(cell, round).map(ink => (cell, ink)))
   for (cell, ink) in gaps {
     @small.set(cell, ink)
     @lines[cell] = @area_of(ink, cell)
@@ -29,13 +32,13 @@ pub fn Draft.close_gaps(edit self) {
 }
 
 // The darkest line that's missing between this cell and one beside it, and belongs in this one.
-fn Draft.lost_line(self, cell: Point) -> Ink? {
+fn Draft.lost_line(self, cell: Point, round: Round) -> Ink? {
   var lost = List<Ink>()
   for other in cell.beside() {
     for (ground, inner) in [(cell, other), (other, cell)] {
       if not @is_ground_for(ground, inner) { continue }
       for ink in Set.of(@scale.points_under(cell).map(point => @cutout.at(point))) {
-        if @may_return(ink, ground, inner)
+        if @may_return(ink, ground, inner, round)
             and @divides(ink, ground, inner)
             and @fit(ink, cell) >= @fit(ink, other) {
           lost.push(ink)
@@ -57,8 +60,19 @@ fn Draft.is_ground_for(self, ground: Point, inner: Point) -> Bool {
     and not [ground, inner].any(cell => @is_silhouette(cell))
 }
 
-fn Draft.may_return(self, ink: Ink, ground: Point, inner: Point) -> Bool {
-  @is_darkest(ink, [@small.at(ground), @small.at(inner)])
+fn Draft.may_return(self, ink: Ink, ground: Point, inner: Point, round: Round) -> Bool {
+  (ground_ink, inner_ink) = (@small.at(ground), @small.at(inner))
+  if round == :darker_line { return @is_darkest(ink, [ground_ink, inner_ink]) }
+  if [clear, ground_ink, inner_ink].has(ink) { return false }
+  if not ground.is_within(@small.side) or not inner.is_within(@small.side) { return false }
+  match (@lines.has(ground), @lines.has(inner)) {
+    // Any line beats flat areas.
+    (false, false) => true
+    // A strip of ground may be an outline on the board's edge, unless its color goes on inside.
+    (true, _) => @is_outside(ground) and ground_ink == inner_ink
+    // The inner line is a sliver of filling or a highlight, unless it's dark enough to be the outline.
+    (false, true) => @is_outside(ground) and not @is_darkest(inner_ink, [ground_ink, ink])
+  }
 }
 
 // Whether the ink borders the ground under these two cells, and either cuts it in two or cuts it
