@@ -494,3 +494,10 @@ test "a light outline that's one small pixel wide shows around a filling too" {
   paint(edit large, shapes.block(Point(7, 7), Point(24, 24)), filling)
   expect rows_of(shrink(large, 16)) == rows_of(outlined(16, inset_box(16, 3), blue, white, filling))
 }
+
+test "the background inside a light triangle's tip doesn't break through it" {
+  var large = filled(Grid.blank(64), blue)
+  spine = shapes.trail([Point(34, 14), Point(49, 20), Point(41, 27), Point(34, 14)])
+  paint(edit large, widened(spine, 2), white)
+  expect leaks(large, shrink(large, 32), blue, white, 0) == []
+}

@@ -124,7 +124,7 @@ fn Draft.is_outside(self, cell: Point) -> Bool {
 }
 
 fn Draft.is_silhouette(self, cell: Point) -> Bool {
-  @sources(cell).any(point => point.beside().any(it => @cutout.at(it) == clear))
+  cell.beside().any(other => @is_outside(other))
 }
 
 fn Draft.is_darkest(self, ink: Ink, others: [Ink]) -> Bool {
