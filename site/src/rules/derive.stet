@@ -48,6 +48,8 @@ pub fn derive(large: Grid, side: Side, palette: Palette) -> Grid {
 
 fn vote(large: Grid, side: Side, palette: Palette) -> Draft {
   proved require keeps_to(large, palette)
+  claim result.small.side == side and identical(result.palette, palette)
+  claim outlines.keeps_to_palette(result)
 
   (scale, cutout) = (Scale { large: large.side, small: side }, background.removed(large))
   var draft = Draft { large, cutout, palette, scale, small: Grid.blank(side) }
@@ -56,7 +58,7 @@ fn vote(large: Grid, side: Side, palette: Palette) -> Draft {
     winner = decide(standing, large, scale, cell, palette)
     draft.small.set(cell, winner.ink)
     if winner.votes.line > 0 { draft.lines[cell] = winner.votes.area }
-    if standing.size > 1 { draft.contested.push(cell) }
+    if standing.size > 1 { draft.contested.push((cell, standing.map(it => it.ink))) }
   }
 
   draft

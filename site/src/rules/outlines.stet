@@ -1,6 +1,8 @@
-// Each cell is voted on by itself, so a line can lose both of the cells that it runs between. It then
-// vanishes there, or lets its filling meet the ground. This gives the line one of the two back.
+// Each cell is voted on by itself, so a line can lose both of the cells that it runs between. It
+// then vanishes there, or lets its filling meet the ground. This gives the line one of the two
+// back.
 import ./corners
+import ./derive { keeps_to }
 import ./grid { Grid, Ink, Point, clear }
 import ./palette { Palette }
 import ./scale { Scale }
@@ -15,8 +17,14 @@ pub data Draft {
   small: Grid,
   // The cells that went to a line and not to a flat area, and how much of each the line covers.
   lines: Map<Point, Int> = Map(),
-  // The cells that have more than one ink under them, since a line can only be lost in those.
-  contested: List<Point> = [],
+  // The cells that have several inks under them, with those inks. A line can only be lost there.
+  contested: List<(Point, List<Ink>)> = [],
+}
+
+// Each ink that a cell has, or could be given, is one of the palette's.
+pub spec fn keeps_to_palette(draft: Draft) -> Bool {
+  keeps_to(draft.small, draft.palette)
+    and every (_, inks) in draft.contested { inks.all(ink => draft.palette.offers(ink)) }
 }
 
 // Which lines may close their gaps.
@@ -24,26 +32,39 @@ pub type Round = any_line | darker_line
 
 // Every gap is found before any is closed, so a mirrored icon stays mirrored.
 pub fn Draft.close_gaps(edit self, round: Round) {
-  gaps = @contested.filter_map(cell => @lost_line(cell, round).map(ink => (cell, ink)))
+  proved require keeps_to_palette(self)
+  claim keeps_to_palette(self)
+  claim @small.side == old @small.side and identical(@palette, old @palette)
+
+  var gaps = List<(Point, Ink)>()
+  for (cell, inks) in @contested {
+    invariant every (_, ink) in gaps { @palette.offers(ink) }
+
+    if @lost_line(cell, inks, round) is some(ink) { gaps.push((cell, ink)) }
+  }
+
   for (cell, ink) in gaps {
+    invariant keeps_to(@small, @palette)
+
     @small.set(cell, ink)
     @lines[cell] = @area_of(ink, cell)
   }
 }
 
-// The darkest line that's missing between this cell and one beside it, and belongs in this one.
-fn Draft.lost_line(self, cell: Point, round: Round) -> Ink? {
+// The darkest line that's missing between the cell and one beside it, and belongs in this one.
+fn Draft.lost_line(self, cell: Point, inks: [Ink], round: Round) -> Ink? {
+  claim if result is some(ink) { inks.has(ink) }
+
   var lost = List<Ink>()
   for other in cell.beside() {
+    rivals = inks.filter(it => it != clear and it != @small.at(cell) and it != @small.at(other))
     for (ground, inner) in [(cell, other), (other, cell)] {
-      if not @is_ground_for(ground, inner) { continue }
-      for ink in Set.of(@scale.points_under(cell).map(point => @cutout.at(point))) {
-        if @may_return(ink, ground, inner, round)
-            and @divides(ink, ground, inner)
-            and @fit(ink, cell) >= @fit(ink, other) {
-          lost.push(ink)
-        }
-      }
+      if rivals.is_empty() or not @is_ground_for(ground, inner) { continue }
+      lost += rivals.filter(ink => {
+        @may_return(ink, ground, inner, round)
+          and @divides(ink, ground, inner)
+          and @fit(ink, cell) >= @fit(ink, other)
+      })
     }
   }
 
@@ -63,14 +84,14 @@ fn Draft.is_ground_for(self, ground: Point, inner: Point) -> Bool {
 fn Draft.may_return(self, ink: Ink, ground: Point, inner: Point, round: Round) -> Bool {
   (ground_ink, inner_ink) = (@small.at(ground), @small.at(inner))
   if round == :darker_line { return @is_darkest(ink, [ground_ink, inner_ink]) }
-  if [clear, ground_ink, inner_ink].has(ink) { return false }
   if not ground.is_within(@small.side) or not inner.is_within(@small.side) { return false }
   match (@lines.has(ground), @lines.has(inner)) {
     // Any line beats flat areas.
     (false, false) => true
     // A strip of ground may be an outline on the board's edge, unless its color goes on inside.
     (true, _) => @is_outside(ground) and ground_ink == inner_ink
-    // The inner line is a sliver of filling or a highlight, unless it's dark enough to be the outline.
+    // The inner line is a sliver of filling or a highlight, unless it's dark enough to be the
+    // outline.
     (false, true) => @is_outside(ground) and not @is_darkest(inner_ink, [ground_ink, ink])
   }
 }
@@ -79,26 +100,29 @@ fn Draft.may_return(self, ink: Ink, ground: Point, inner: Point, round: Round) -
 // off from what the inner cell shows.
 fn Draft.divides(self, ink: Ink, ground: Point, inner: Point) -> Bool {
   points = @scale.points_under(ground) + @scale.points_under(inner)
-  is_outside = @is_outside(ground)
+  (ground_ink, is_outside) = (@small.at(ground), @is_outside(ground))
   grounds = points.filter(point => {
-    @large.at(point) == @small.at(ground) or (is_outside and @cutout.at(point) == clear)
+    @large.at(point) == ground_ink or (is_outside and @cutout.at(point) == clear)
   })
 
   if not grounds.any(point => point.beside().any(it => @cutout.at(it) == ink)) { return false }
-  reached = joined_to(grounds[0], points.filter(point => @cutout.at(point) != ink))
-  grounds.any(it => not reached.has(it)) or not @sources(inner).any(it => reached.has(it))
+  apart = apart_from(grounds[0], points.filter(point => @cutout.at(point) != ink))
+  if apart.is_empty() { return false }
+  grounds.any(it => apart.has(it)) or @sources(inner).all(it => apart.has(it))
 }
 
-// The points that are joined to `start` by their edges, or by those of others among them.
-fn joined_to(start: Point, take points: List<Point>) -> List<Point> {
-  var joined = List<Point>(), waiting: List<Point> = [start]
-  while waiting.pop() is some(point) {
-    place = points.find(point) else continue
-    joined.push(points.swap_remove(place))
-    waiting.extend(point.beside())
+// The points that can't be reached from `start` by steps through the others.
+fn apart_from(start: Point, take points: List<Point>) -> List<Point> {
+  var waiting: List<Point> = [start]
+  while waiting.pop() is some(from) {
+    for place in reverse 0..points.size {
+      if (points[place].x - from.x).abs() + (points[place].y - from.y).abs() <= 1 {
+        waiting.push(points.swap_remove(place))
+      }
+    }
   }
 
-  joined
+  points
 }
 
 // A line belongs in the cell that it covers more of, or else in the one that's nearer the middle.
@@ -123,9 +147,7 @@ fn Draft.is_outside(self, cell: Point) -> Bool {
     or (ink == @large.at(Point(0, 0)) and @sources(cell).any(point => @cutout.at(point) == clear))
 }
 
-fn Draft.is_silhouette(self, cell: Point) -> Bool {
-  cell.beside().any(other => @is_outside(other))
-}
+fn Draft.is_silhouette(self, cell: Point) -> Bool { cell.beside().any(other => @is_outside(other)) }
 
 fn Draft.is_darkest(self, ink: Ink, others: [Ink]) -> Bool {
   others.all(other => @palette.darkness(ink) > @palette.darkness(other))
