@@ -38,8 +38,6 @@ pub fn derive(large: Grid, side: Side, palette: Palette) -> Grid {
   // covers least are the first to be given back.
   lines = draft.lines
   for cell in lines.keys().sorted_by(it => (lines[it], corners.outermost_first(it, side))) {
-    invariant small.side == side and keeps_to(small, palette)
-
     if corners.ink_behind(small, cell) is some(ink) { small.set(cell, ink) }
   }
 

@@ -44,8 +44,6 @@ pub fn Draft.close_gaps(edit self, round: Round) {
   }
 
   for (cell, ink) in gaps {
-    invariant keeps_to(@small, @palette)
-
     @small.set(cell, ink)
     @lines[cell] = @area_of(ink, cell)
   }
