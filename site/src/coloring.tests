@@ -1,5 +1,7 @@
 import test_tabs { css, open_tab }
-import ./driving { black, choose_size, drag, open_blank, painted, red, yellow }
+import ./driving {
+  ask_to_remove, black, choose_size, drag, open_blank, painted, red, swatches, yellow,
+}
 
 with test_tabs
 
@@ -40,6 +42,22 @@ test "a new color is ready to paint with, until the palette is full" {
   for _ in 13..24 { tab.click("Add a color") }
 
   expect tab.is_disabled("Add a color")
+}
+
+test "removing a color from a full palette makes room for one, which comes last and is chosen" {
+  tab = open_blank()
+  for _ in 0..12 { tab.click("Add a color") }
+
+  expect tab.is_disabled("Add a color")
+  ask_to_remove(tab, "#4cb868")
+  tab.click("Add a color")
+  colors = swatches(tab)
+  expect colors.size == 24 and colors[10] == "#8a5a44" and colors[23] == "#9b6bf0"
+  expect tab.is_disabled("Add a color")
+
+  // The added colors all look alike, so this goes by place. Transparent comes before them all.
+  expect tab.count(css(".swatch[aria-pressed=true]")) == 1
+  expect tab.attribute(css(".swatches > :nth-child(25)"), "aria-pressed") == "true"
 }
 
 test "a color that only a retouch uses can't be removed until that's released" {

@@ -116,3 +116,16 @@ test "case 7: a highlight leaves a bold outline whole" {
     expect pixels_of(tab, red).has(Point(side / 2, side / 2))
   }
 }
+
+// This is one of README.md's limits.
+test "a thin, lighter line around an outline can take its place" {
+  tab = open_blank()
+  tab.click("Box")
+  drag(tab, [(5, 5), (26, 26)])
+  tab.click(white)
+  drag(tab, [(4, 4), (27, 27)])
+  choose(tab, ["Fill", red])
+  drag(tab, [(16, 16)])
+  choose_size(tab, 16)
+  expect [white, red, black].map(color => count_of(tab, color)) == [44, 100, 0]
+}

@@ -1,5 +1,8 @@
 import test_tabs { BrowserTab, css }
-import ./driving { black, board, choose_size, drag, open_blank, painted, point_at, red }
+import ./driving {
+  black, board, choose_size, chosen_color, chosen_tool, count_of, drag, open_blank, painted,
+  point_at, red,
+}
 
 with test_tabs
 
@@ -56,6 +59,53 @@ test "the picker takes a color and hands back the brush, without painting" {
   drag(tab, [(1, 1), (3, 1)])
   drag(tab, [(7, 7)])
   expect painted(tab, black) == "1,1 7,7"
+}
+
+// The board has a black dot at 1,1, and she has chosen red.
+fn open_with_picker() -> BrowserTab {
+  tab = open_blank()
+  drag(tab, [(1, 1)])
+  tab.click(red)
+  tab.click("Pick")
+  tab
+}
+
+test "Pick takes the color that was pressed when she lets go, unless Escape drops it" {
+  (is_dropped, color, tool) = each((false, black, "Brush"), (true, red, "Pick"))
+  tab = open_with_picker()
+  point_at(tab, 1, 1)
+  tab.pointer_down()
+  point_at(tab, 5, 5)
+  expect chosen_color(tab) == red and chosen_tool(tab) == "Pick"
+  if is_dropped { tab.press("escape") }
+  tab.pointer_up()
+  expect chosen_color(tab) == color and chosen_tool(tab) == tool
+}
+
+test "Pick takes Transparent from an empty pixel" {
+  tab = open_with_picker()
+  drag(tab, [(5, 5)])
+  expect chosen_color(tab) == "Transparent" and chosen_tool(tab) == "Brush"
+}
+
+test "with Fill chosen, the right button erases a whole area, and she keeps her tool and color" {
+  tab = open_blank()
+  tab.click("Box")
+  drag(tab, [(2, 2), (6, 6)])
+  tab.click("Fill")
+  tab.click(red)
+  drag(tab, [(4, 4)])
+  expect count_of(tab, black) == 16
+  point_at(tab, 2, 2)
+  tab.right_click(board)
+  expect painted(tab, black) == "" and painted(tab, red) == "3,3 4,3 5,3 3,4 4,4 5,4 3,5 4,5 5,5"
+  expect chosen_tool(tab) == "Fill" and chosen_color(tab) == red
+}
+
+test "the narrowest brush drops the elbows of a tight turn" {
+  tab = open_blank()
+  drag(tab, [(2, 2), (3, 2), (3, 3), (2, 3), (2, 2)])
+  expect painted(tab, black) == "2,2 3,3"
 }
 
 test "the smaller sizes follow a stroke while it's being drawn" {

@@ -90,6 +90,12 @@ pub fn swatches(tab: BrowserTab) -> List<Text> {
   })
 }
 
+pub fn chosen_color(tab: BrowserTab) -> Text? {
+  tab.attribute(css(".swatch[aria-pressed=true]"), "aria-label")
+}
+
+pub fn chosen_tool(tab: BrowserTab) -> Text { tab.texts(css(".tool[aria-pressed=true]")).join(" ") }
+
 pub const accept_import = css("dialog[aria-label=Import] .primary")
 
 pub fn ask_to_remove(tab: BrowserTab, color: Str) {

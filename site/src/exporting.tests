@@ -106,6 +106,18 @@ test "case 7: the ICO is one file, which is named after the icon" {
   expect tab.downloads()[0].body == ico_file.encode(Sample.rocket.icon())
 }
 
+test "if the name has no letter or digit, each file is named icon" {
+  tab = open_blank()
+  tab.type("Name", "!?")
+  for label in ["Save as a file", "Export", "Download 32 px", "PNG"] { tab.click(label) }
+
+  tab.click(css("dialog button", text: "2×"))
+  for label in ["Download 32 px", "ICO", "Download ICO"] { tab.click(label) }
+
+  expect tab.downloads().map(file => file.name)
+    == ["icon.icon.json", "icon-32.svg", "icon-32@2x.png", "icon.ico"]
+}
+
 test "the dialog works by keyboard, and choosing a format leaves the focus there" {
   tab = open_tab("/")
   tab.press("x")

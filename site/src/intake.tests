@@ -161,6 +161,15 @@ test "a file can be dropped on the page, even while another dialog or picture is
   expect tab.value("Name") == "halves" and extent(tab, "#0000ff") == "32,16 to 63,47: 1024"
 }
 
+test "a dropped file that's refused leaves the open dialog as it was" {
+  tab = open_tab("/")
+  tab.add_file("a.txt", "text/plain", "Some notes".bytes)
+  tab.click("Help")
+  tab.drop_files(css("dialog"), ["a.txt"])
+  expect tab.is_visible("a.txt isn't a readable PNG.")
+  expect tab.texts(css("dialog h2")) == ["How it works"]
+}
+
 test "a dropped picture withdraws a question about replacing the icon with something else" {
   tab = open_tab("/")
   tab.click("Add a color")

@@ -42,6 +42,25 @@ test "a released pixel follows the original again" {
   expect painted(tab, red) == "3,3"
 }
 
+test "Move cuts off what leaves the board, and leaves the retouches where they are" {
+  tab = open_blank()
+  drag(tab, [(0, 0), (3, 0)])
+  choose_size(tab, 16)
+  tab.click(red)
+  drag(tab, [(8, 8)])
+  choose_size(tab, 32)
+  tab.click("Move")
+  for (from, to) in [(12, 10), (10, 12)] {
+    drag(tab, [(from, 10), (to, 10)])
+    expect painted(tab, red, picture: ".day [data-side='16']") == "8,8"
+  }
+
+  expect painted(tab, black) == "2,0 3,0"
+  for _ in 0..2 { tab.click("Undo") }
+
+  expect painted(tab, black) == "0,0 1,0 2,0 3,0"
+}
+
 test "a tool that doesn't suit a size gives way to the brush" {
   tab = open_blank()
   expect tab.is_disabled("Release")

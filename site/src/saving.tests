@@ -79,6 +79,16 @@ test "work is only replaced after asking, and a saved file brings it back" {
   expect painted(tab, black) == "1,1"
 }
 
+test "a blank icon that only has a name is replaced without a question, and Undo brings it back" {
+  tab = open_blank()
+  tab.type("Name", "Fox")
+  tab.click("New")
+  tab.click("Example: Potion")
+  expect tab.count(css("dialog")) == 0 and tab.value("Name") == "Potion"
+  tab.click("Undo")
+  expect tab.value("Name") == "Fox"
+}
+
 test "a file that isn't an icon is refused" {
   tab = open_tab("/")
   tab.add_file("notes.json", "application/json", `{"name": "Notes"}`.bytes)

@@ -44,7 +44,7 @@ test "the last ink reads back" {
   expect made.uses(24) and json.try_decode<Icon>(json.encode(made)) == made
 }
 
-type Damage = lost_row | short_row | lost_color | bad_hex | unknown_ink | unknown_size
+type Damage = lost_row | short_row | lost_color | bad_hex | capital_hex | unknown_ink | unknown_size
 
 test "a damaged file is refused" {
   var file = IconFile.of(Sample.potion.icon())
@@ -54,6 +54,7 @@ test "a damaged file is refused" {
     :short_row => file.rows[3] = "..1"
     :lost_color => file.colors.remove_range(0, 1)
     :bad_hex => file.colors[0].hex = "red"
+    :capital_hex => file.colors[0].hex = "#1F1B33"
     :unknown_ink => file.retouches.push(SavedRetouch { side: 16, x: 0, y: 0, ink: 20 })
     :unknown_size => file.retouches.push(SavedRetouch { side: 17, x: 0, y: 0, ink: 1 })
   }
