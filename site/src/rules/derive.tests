@@ -1,7 +1,6 @@
 import random
 import ./icon { Dab, Icon, large_sides, repaint }
 import ./palette { Rgb }
-import ./shapes
 import ./sketches {
   Patch, filled, is_mirrored, mirrored, mirrors, patchwork, rows_of, scribbles, sketch, speckles,
 }
@@ -398,7 +397,7 @@ test "neither a filling nor a highlight opens an outline that's darker than all 
         widened(draw_spine(figure, side, margin, edit dice), 1 + dice.below(4)),
         line,
       )
-      if setting == :background and background.of(large) != ground { continue }
+      if setting == :background and background_of(large) != ground { continue }
 
       outside = outside_of(large, line, 0)
       inside = large.points().filter(it => large.at(it) != line and not outside.has(it))

@@ -1,9 +1,9 @@
 // One icon at several sizes. Only the large version and the retouches are kept, and the smaller
 // versions are worked out from them, so they can never fall behind.
-import ./derive { derive, keeps_to }
+import ./derive { derive }
 import ./grid { Grid, Ink, Point, Side }
 import ./icon_file { IconFile }
-import ./palette { Palette, Rgb, differ_only_in, is_color }
+import ./palette { Palette, Rgb, differ_only_in, is_color, keeps_to }
 
 pub const large_sides: List<Side> = [32, 48, 64]
 

@@ -1,6 +1,6 @@
 // The colors that an icon may use.
 import colors { Color }
-import ./grid { Ink, clear }
+import ./grid { Grid, Ink, Point, clear }
 
 pub const max_colors = 24
 
@@ -65,6 +65,11 @@ pub fn Palette.of(found: Map<Ink, Rgb>) -> Palette? {
 
 // Whether a pixel may hold this ink.
 pub fn Palette.offers(self, ink: Ink) -> Bool { ink == clear or @colors.has(ink) }
+
+// Each pixel is transparent, or has one of the palette's colors.
+pub spec fn keeps_to(grid: Grid, palette: Palette) -> Bool {
+  every point: Point { palette.offers(grid.at(point)) }
+}
 
 // From 0 for white to 255 for black. A transparent pixel is lighter than any color.
 pub fn Palette.darkness(self, ink: Ink) -> Int {
