@@ -54,8 +54,8 @@ claim before workshop.apply(change) {
     :release(_, _) => Stroke.change returned change or Icon.full_release returned change
     :set_color(ink, _) =>
       Palette.free_ink returned some(ink) or mixing.end_trial returned some(change)
-    :replace_color(_, _) => Question.change returned change
-    :remove_color(_) | :rename(_) => true
+    :remove_swatch(_, _) => Question.change returned change
+    :remove_unused_swatch(_) | :rename(_) => true
   }
 }
 

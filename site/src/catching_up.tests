@@ -210,10 +210,10 @@ test "a removal keeps what was saved while its question was open" {
 
 test "a removal changes nothing, and says why, if another tab has got in its way" {
   (newer, reason): (Icon, Str) = each(
-    (rocket_after([:replace_color(4, 1)]), "removed or replaced #7d86a8"),
-    (rocket_after([:replace_color(9, 1)]), "removed or replaced #3577d9"),
-    (rocket_after([:replace_color(4, 1), :set_color(4, teal)]), "removed or replaced #7d86a8"),
-    (rocket_after([:replace_color(9, 1), :set_color(9, teal)]), "removed or replaced #3577d9"),
+    (rocket_after([:remove_swatch(4, 1)]), "removed or replaced #7d86a8"),
+    (rocket_after([:remove_swatch(9, 1)]), "removed or replaced #3577d9"),
+    (rocket_after([:remove_swatch(4, 1), :set_color(4, teal)]), "removed or replaced #7d86a8"),
+    (rocket_after([:remove_swatch(9, 1), :set_color(9, teal)]), "removed or replaced #3577d9"),
     (rocket_after([corner(24, 4)]), "used that color in a retouch"),
     (Sample.potion.icon(), "replaced the icon"),
   )
@@ -232,7 +232,7 @@ test "a color isn't removed for Transparent if another tab has made it the last 
   tab = open_behind(newer, newer)
   ask_to_remove_slate(tab)
   choose_replacement(tab, "Transparent")
-  for ink in blank.palette.colors.keys() { newer.apply(:remove_color(ink)) }
+  for ink in blank.palette.colors.keys() { newer.apply(:remove_unused_swatch(ink)) }
 
   tab.store(:local, "icon", json.encode(newer), is_heard: false)
   tab.click(accept_removal)

@@ -112,7 +112,7 @@ fn Session.remove_color(edit self) {
 
   @earlier.push(@icon)
   @icon.apply(:paint(@icon.large.side, points.map(point => Dab { point, ink: choice })))
-  @icon.apply(:remove_color(ink))
+  @icon.apply(:remove_unused_swatch(ink))
 }
 
 type Errand =

@@ -19,15 +19,15 @@ pub data Spot { side: Side, point: Point }
 pub data Dab { point: Point, ink: Ink }
 
 // Everything that can be done to an icon. Painting a smaller size retouches it. An import paints
-// with a palette that may have more colors. A color is only removed if nothing uses it, and
-// replacing one first gives its pixels in the large version another ink.
+// with a palette that may have more colors. A swatch that the large version uses is removed by
+// giving its pixels a replacement.
 pub type Change =
   | paint(side: Side, dabs: List<Dab>)
   | paint_with(side: Side, dabs: List<Dab>, palette: Palette)
   | release(side: Side, points: List<Point>)
   | set_color(ink: Ink, color: Rgb)
-  | remove_color(ink: Ink)
-  | replace_color(ink: Ink, replacement: Ink)
+  | remove_unused_swatch(ink: Ink)
+  | remove_swatch(ink: Ink, replacement: Ink)
   | rename(name: Text)
 
 // The change that paints every pixel of a size as it is in `grid`.
@@ -141,13 +141,6 @@ spec fn top_coat(dabs: [Dab], spot: Spot, palette: Palette) -> Ink? {
   if takes(last, spot, palette) { last.ink } else { top_coat(dabs[..dabs.size - 1], spot, palette) }
 }
 
-// Paint that's on the board, in one of the palette's colors, becomes a retouch.
-spec fn is_kept(dab: Dab, side: Side, palette: Palette, retouches: Map<Spot, Ink>) -> Bool {
-  if palette.offers(dab.ink) and dab.point.is_within(side) {
-    retouches.has(Spot { side, point: dab.point })
-  }
-}
-
 // Each pixel that the paint took on has a retouch in that ink, and every other is as it was.
 spec fn is_retouched_by(side: Side, dabs: [Dab], was: Icon, now: Icon) -> Bool {
   every spot: Spot {
@@ -167,8 +160,20 @@ spec fn is_painted_by(dabs: [Dab], was: Icon, now: Icon) -> Bool {
   }
 }
 
+// Paint goes on the large version, or retouches a smaller one. A size that the icon lacks takes
+// none.
+spec fn is_painted_at(side: Side, dabs: [Dab], was: Icon, now: Icon) -> Bool {
+  if side == was.large.side {
+    is_painted_by(dabs, was, now)
+  } else if was.sides().has(side) {
+    is_retouched_by(side, dabs, was, now)
+  } else {
+    identical(now, was)
+  }
+}
+
 // Both swatches are there, one is left to draw with, and no retouch needs the one that goes.
-spec fn may_replace(ink: Ink, replacement: Ink, icon: Icon) -> Bool {
+spec fn may_remove(ink: Ink, replacement: Ink, icon: Icon) -> Bool {
   icon.palette.colors.has(ink)
     and icon.palette.offers(replacement)
     and replacement != ink
@@ -177,7 +182,7 @@ spec fn may_replace(ink: Ink, replacement: Ink, icon: Icon) -> Bool {
 }
 
 // Just that ink's pixels have the replacement, and just its swatch has left the row.
-spec fn is_replaced_by(ink: Ink, replacement: Ink, was: Icon, now: Icon) -> Bool {
+spec fn is_removed_for(ink: Ink, replacement: Ink, was: Icon, now: Icon) -> Bool {
   now.palette.colors.keys() == was.palette.colors.keys().filter(other => other != ink)
     and every point: Point {
       now.large.at(point)
@@ -200,40 +205,23 @@ pub fn Icon.apply(edit self, change: Change) {
     aims_at(change, spot, @large.side) or (old @retouches).has(spot)
   }
 
-  claim if change is :paint(side, dabs) and side != @large.side and @sides().has(side) {
-    every dab in dabs { is_kept(dab, side, @palette, @retouches) }
-  }
-
   // A painted pixel gets the ink that it was painted in, at whichever size.
-  claim if change is :paint(side, dabs) {
-    if side == @large.side {
-      is_painted_by(dabs, old self, self)
-    } else if @sides().has(side) {
-      is_retouched_by(side, dabs, old self, self)
-    } else {
-      identical(self, old self)
-    }
-  }
+  claim if change is :paint(side, dabs) { is_painted_at(side, dabs, old self, self) }
 
   // So does one that an import paints, and its colors come with it.
   claim if change is :paint_with(side, dabs, wider)
       and @sides().has(side)
       and wider.includes(old @palette) {
-    identical(@palette, wider)
-      and if side == @large.side {
-        is_painted_by(dabs, old self, self)
-      } else {
-        is_retouched_by(side, dabs, old self, self)
-      }
+    identical(@palette, wider) and is_painted_at(side, dabs, old self, self)
   }
 
   claim if change is :release(side, points) {
     every point in points { not @retouches.has(Spot { side, point }) }
   }
 
-  claim if change is :replace_color(ink, replacement) {
-    if may_replace(ink, replacement, old self) {
-      is_replaced_by(ink, replacement, old self, self)
+  claim if change is :remove_swatch(ink, replacement) {
+    if may_remove(ink, replacement, old self) {
+      is_removed_for(ink, replacement, old self, self)
     } else {
       identical(self, old self)
     }
@@ -242,12 +230,15 @@ pub fn Icon.apply(edit self, change: Change) {
   // Work on a small size never harms the large one.
   claim @large == old @large
     or (change is :paint(side, _) | :paint_with(side, _, _) and side == @large.side)
-    or change is :replace_color(_, _)
+    or change is :remove_swatch(_, _)
   claim @large.side == old @large.side
 
   // Drawing never changes a color, so a retouch keeps its look as well as its ink.
   claim identical(@palette, old @palette)
-    or change is :set_color(_, _) | :remove_color(_) | :replace_color(_, _) | :paint_with(_, _, _)
+    or change is :set_color(_, _)
+      | :remove_unused_swatch(_)
+      | :remove_swatch(_, _)
+      | :paint_with(_, _, _)
 
   // An import may add colors, but never changes or removes one.
   claim if change is :paint_with(_, _, _) {
@@ -255,7 +246,7 @@ pub fn Icon.apply(edit self, change: Change) {
   }
 
   // A change to one color leaves the others as they were.
-  claim if change is :set_color(ink, _) | :remove_color(ink) | :replace_color(ink, _) {
+  claim if change is :set_color(ink, _) | :remove_unused_swatch(ink) | :remove_swatch(ink, _) {
     differ_only_in(ink, old @palette, @palette)
   }
 
@@ -268,17 +259,16 @@ pub fn Icon.apply(edit self, change: Change) {
   }
 
   match change {
-    :paint(side, dabs) if side == @large.side => @paint_large(dabs)
-    :paint(side, dabs) => if @sides().has(side) { @retouch(side, dabs) }
+    :paint(side, dabs) => @paint(side, dabs)
     :paint_with(side, dabs, wider) => if @sides().has(side) and wider.includes(@palette) {
       @palette = wider
-      if side == @large.side { @paint_large(dabs) } else { @retouch(side, dabs) }
+      @paint(side, dabs)
     }
     :release(side, points) =>
       @retouches.retain((spot, _) => { spot.side != side or not points.has(spot.point) })
     :set_color(ink, color) => @palette.set(ink, color)
-    :remove_color(ink) => if not @uses(ink) { @palette.remove(ink) }
-    :replace_color(ink, replacement) => @replace_color(ink, replacement)
+    :remove_unused_swatch(ink) => if not @uses(ink) { @palette.remove(ink) }
+    :remove_swatch(ink, replacement) => @remove_swatch(ink, replacement)
     :rename(name) => @name = name
   }
 }
@@ -331,7 +321,7 @@ pub proof fn retouch_still_shows(icon: Icon, change: Change?, spot: Spot, ink: I
 // Whatever she asks to remove, a pixel of the original only looks different if its own swatch has
 // gone, and then it's her choice. No retouch looks different at all.
 pub proof fn removal_spares_other_work(icon: Icon, ink: Ink, replacement: Ink, point: Point) {
-  claim if icon.after(some(:replace_color(ink, replacement))) returns now {
+  claim if icon.after(some(:remove_swatch(ink, replacement))) returns now {
     if icon.large.at(point) == ink and not now.palette.offers(ink) {
       now.palette.colors.get(now.large.at(point)) == icon.palette.colors.get(replacement)
     } else {
@@ -339,7 +329,7 @@ pub proof fn removal_spares_other_work(icon: Icon, ink: Ink, replacement: Ink, p
     }
   }
 
-  claim if icon.after(some(:replace_color(ink, replacement))) returns now {
+  claim if icon.after(some(:remove_swatch(ink, replacement))) returns now {
     every spot, kept in icon.retouches {
       now.retouches.get(spot) == kept
         and now.palette.colors.get(kept) == icon.palette.colors.get(kept)
@@ -347,10 +337,14 @@ pub proof fn removal_spares_other_work(icon: Icon, ink: Ink, replacement: Ink, p
   }
 }
 
-fn Icon.replace_color(edit self, ink: Ink, replacement: Ink) {
+fn Icon.remove_swatch(edit self, ink: Ink, replacement: Ink) {
   if not @can_remove(ink) or replacement == ink or not @palette.offers(replacement) { return }
   @large.replace(ink, replacement)
   @palette.remove(ink)
+}
+
+fn Icon.paint(edit self, side: Side, dabs: [Dab]) {
+  if side == @large.side { @paint_large(dabs) } else if @sides().has(side) { @retouch(side, dabs) }
 }
 
 fn Icon.paint_large(edit self, dabs: [Dab]) {
@@ -366,12 +360,8 @@ fn Icon.paint_large(edit self, dabs: [Dab]) {
 
 fn Icon.retouch(edit self, side: Side, dabs: [Dab]) {
   claim @large == old @large and identical(@palette, old @palette)
-  claim every dab in dabs { is_kept(dab, side, @palette, @retouches) }
   claim is_retouched_by(side, dabs, old self, self)
   claim if dabs.is_empty() { identical(self, old self) }
-  claim every spot, ink in old @retouches {
-    (side == spot.side and dabs.any(it => it.point == spot.point)) or @retouches.get(spot) == ink
-  }
 
   for dab in dabs {
     if @palette.offers(dab.ink) and dab.point.is_within(side) {

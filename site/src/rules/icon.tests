@@ -28,24 +28,24 @@ test "a retouch outlasts a repaint of the large version, until it's released" {
   expect icon.version(16).at(Point(3, 4)) == 9
 }
 
-test "a color can't be removed while any size uses it" {
+test "a swatch isn't removed as unused while any size uses it" {
   var icon = Icon.blank("", 32)
   icon.apply(dot(each(32, 12), 0, 0, 5))
-  icon.apply(:remove_color(5))
-  icon.apply(:remove_color(6))
+  icon.apply(:remove_unused_swatch(5))
+  icon.apply(:remove_unused_swatch(6))
   expect icon.palette.offers(5) and not icon.palette.offers(6)
 }
 
-test "case 2: replacing a color leaves every size as repainting it by hand would" {
+test "removing a swatch leaves every size as repainting its pixels by hand would" {
   potion = Sample.potion.icon()
   points = potion.large.points().filter(point => potion.large.at(point) == 6)
   by_hand = potion.after(some(:paint(32, points.map(point => Dab { point, ink: 5 }))))
-  replaced = potion.after(some(:replace_color(6, 5)))
+  replaced = potion.after(some(:remove_swatch(6, 5)))
   expect potion.large.count(6) == 73 and replaced.large.count(5) == 206
   for side in potion.sides() { expect replaced.version(side) == by_hand.version(side) }
 }
 
-test "replacing a color is repainting it and removing it" (seed: u32, ink: FewInks, by: FewInks) {
+test "removing a used swatch is repainting it first" (seed: u32, ink: FewInks, by: FewInks) {
   var was = Icon.blank("", 32)
   was.apply(repaint(speckles(32, seed)))
   for x, other in [clear, 4] { was.apply(dot(16, x, 0, other)) }
@@ -56,21 +56,21 @@ test "replacing a color is repainting it and removing it" (seed: u32, ink: FewIn
       if was.large.at(point) == ink { model.apply(dot(32, point.x, point.y, by)) }
     }
 
-    model.apply(:remove_color(ink))
+    model.apply(:remove_unused_swatch(ink))
   }
 
-  expect IconFile.of(was.after(some(:replace_color(ink, by)))) == IconFile.of(model)
+  expect IconFile.of(was.after(some(:remove_swatch(ink, by)))) == IconFile.of(model)
 }
 
-test "a color isn't replaced while a retouch uses it, or by one that has gone" {
+test "a swatch isn't removed while a retouch uses it, or for a replacement that has gone" {
   rocket = Sample.rocket.icon()
-  expect rocket.after(some(each(:replace_color(3, 2), :replace_color(4, 13)))) == rocket
+  expect rocket.after(some(each(:remove_swatch(3, 2), :remove_swatch(4, 13)))) == rocket
 }
 
-test "the last color isn't replaced, even by transparency" {
+test "the last swatch isn't removed, even for transparency" {
   var icon = Icon.blank("", 32, palette: Palette.only(Rgb { red: 0, green: 0, blue: 0 }))
   icon.apply(dot(32, 0, 0, 1))
-  expect icon.after(some(:replace_color(1, clear))) == icon
+  expect icon.after(some(:remove_swatch(1, clear))) == icon
 }
 
 test "paint is ignored if its color, its size or its pixel doesn't exist" {

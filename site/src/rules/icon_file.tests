@@ -18,8 +18,8 @@ test "a saved icon reads back the same" (name: Text, edits: List<Edit>) {
       :draw(x, y, ink) => :paint(32, [Dab { point: Point(x, y), ink }])
       :retouch(x, y, ink) => :paint(24, [Dab { point: Point(x, y), ink }])
       :mix(ink, color) => :set_color(ink, color)
-      :remove(ink) => :remove_color(ink)
-      :replace(ink, other) => :replace_color(ink, other)
+      :remove(ink) => :remove_unused_swatch(ink)
+      :replace(ink, other) => :remove_swatch(ink, other)
     })
   }
 

@@ -109,7 +109,7 @@ test "case 5: only the pixels that were edited elsewhere become retouches" {
 test "case 6: of two like swatches, a pixel keeps its own, or gets the first in the palette" {
   purple = Rgb { red: 0x9b, green: 0x6b, blue: 0xf0 }
   var made = Icon.blank("", 32)
-  made.apply(:remove_color(3))
+  made.apply(:remove_unused_swatch(3))
   for x, ink in [u8(13), 3] {
     made.apply(:set_color(ink, purple))
     made.apply(:paint(32, [Dab { point: Point(x, 0), ink }]))

@@ -11,7 +11,7 @@ import ./workshop
 pub data Question { ink: Ink, replacement: Ink, seen: Icon }
 
 // The pixels and the swatch go in one change, so one Undo brings back both.
-pub fn Question.change(self) -> Change { :replace_color(@ink, @replacement) }
+pub fn Question.change(self) -> Change { :remove_swatch(@ink, @replacement) }
 
 pub var question: Question? = none
 
@@ -22,7 +22,7 @@ pub fn begin(ink: Ink) {
     replacement = workshop.icon.palette.nearest_other(ink)
     @question = Question { ink, replacement, seen: workshop.icon }
   } else {
-    workshop.apply(:remove_color(ink))
+    workshop.apply(:remove_unused_swatch(ink))
   }
 }
 
