@@ -7,7 +7,7 @@ import ./rules/icon { Icon }
 import ./rules/importing
 import ./rules/palette { Palette }
 import ./rules/stroke { Stroke }
-import ./state/clicks
+import ./state/double_clicks
 import ./state/filing
 import ./state/gesture
 import ./state/intake
@@ -93,7 +93,7 @@ view Page() {
   <uploads.DropZone
     class="workshop"
     class.dragging={gesture.is_dragging}
-    on.pointerup={clicks.note_release(event)}
+    on.pointerup={double_clicks.remember_release(event)}
     on.keydown={commands.press(event)}
     on.files={if value.first() is some(file) { intake.open_file(file) }}
   >

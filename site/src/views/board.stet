@@ -1,5 +1,6 @@
 // The enlarged grid on which the icon is drawn.
 import ../rules/grid { Point, Side }
+import ../state/double_clicks
 import ../state/gesture
 import ../state/hand
 import ../state/shown
@@ -20,7 +21,7 @@ pub view Board() {
       role="application"
       aria-label="The {side} pixel icon. Move with the arrow keys, and hold Space to draw."
       on.pointerdown={board_input.press(event)}
-      on.mousedown={board_input.count_press(event)}
+      on.mousedown={double_clicks.cancel_slow_second_half(event)}
       on.pointermove={board_input.drag(event)}
       on.pointerup={board_input.release(event)}
       on.pointercancel={gesture.interrupt(:pointer(event.id))}

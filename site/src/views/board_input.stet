@@ -1,7 +1,7 @@
 // Turns the board's pointer and key events into gestures.
 import ../rules/grid { Point }
 import ../rules/stroke { Pen }
-import ../state/clicks
+import ../state/double_clicks
 import ../state/gesture
 import ../state/hand
 import ../state/workshop
@@ -10,7 +10,7 @@ const main_button = 0
 const second_button = 2
 
 pub fn press(event: PointerEvent) {
-  if clicks.is_second_half(event) { return }
+  if double_clicks.is_quick_second_half(event) { return }
   pen = match event.button {
     board_input.main_button if event.alt => Pen { tool: :picker }
     board_input.main_button => hand.pen
@@ -21,17 +21,10 @@ pub fn press(event: PointerEvent) {
   gesture.begin(:pointer(event.id), pixel_at(event), pen)
 }
 
-// A mouse may be set to double-click slowly, which only shows in the mousedown after its press.
-pub fn count_press(event: PointerEvent) {
-  if event.click_count != 2 { return clicks.forget_release() }
-  if clicks.has_first_half and gesture.is_dragging { gesture.cancel() }
-}
-
 pub fn drag(event: PointerEvent) { gesture.move_to(:pointer(event.id), pixel_at(event)) }
 
-// The page's own handler mustn't hear this, or it would drop the next quick click.
 pub fn release(event: PointerEvent) {
-  event.stop_propagation()
+  double_clicks.hide_release_from_page(event)
   gesture.finish(:pointer(event.id))
 }
 

@@ -1,5 +1,5 @@
 import ../rules/flaws { Flaw, Kind }
-import ../state/clicks
+import ../state/double_clicks
 import ../state/review
 import ../state/workshop
 import ./marks { Legend }
@@ -49,7 +49,7 @@ view Group(kind: Kind) {
 
 // A fix can bring other marks to the same place in the list.
 fn fix(chosen: [Flaw], click: PointerEvent) {
-  if clicks.take_single(click) { review.mend(chosen) }
+  if double_clicks.admit_and_remember(click) { review.mend(chosen) }
 }
 
 view Row(flaw: Flaw) {

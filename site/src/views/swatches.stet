@@ -1,7 +1,7 @@
 import icons { Icon }
 import ../rules/grid { Ink, clear }
 import ../rules/palette { Rgb }
-import ../state/clicks
+import ../state/double_clicks
 import ../state/hand
 import ../state/mixing
 import ../state/removal
@@ -65,7 +65,7 @@ view Mixer(ink: Ink, color: Rgb) {
       aria-label="Remove this color"
       data-tip="Remove this color"
       disabled={not workshop.icon.can_remove(ink)}
-      on.click={if clicks.take_single(event) { removal.begin(ink) }}
+      on.click={if double_clicks.admit_and_remember(event) { removal.begin(ink) }}
     >
       <Icon name={icons.trash}/>
     </button>
