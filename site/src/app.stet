@@ -12,8 +12,8 @@ import ./state/filing
 import ./state/gesture
 import ./state/intake
 import ./state/mixing
-import ./state/overlay
-import ./state/removal { Question }
+import ./state/overlay { Question }
+import ./state/removal
 import ./state/review
 import ./state/workshop
 import ./views/board { Board }
@@ -111,10 +111,14 @@ view Page() {
       some(:export) => <ExportDialog on.close={overlay.close()}/>
       some(:compare) => <CompareDialog on.close={overlay.close()}/>
       some(:help) => <HelpDialog on.close={overlay.close()}/>
+      some(:intake(offer)) => <ImportDialog
+        key={offer.id}
+        offer={offer}
+        on.close={overlay.close()}
+      />
+      some(:removal(question)) => <RemovalDialog question={question} on.close={overlay.close()}/>
       none => {}
     }
-    if intake.offer is some(offer) { <ImportDialog key={offer.id} offer={offer}/> }
-    if removal.question is some(question) { <RemovalDialog question={question}/> }
     <dialog.ConfirmDialog/>
     <toasts.ToastList/>
     <tooltips.Tooltips/>

@@ -1,5 +1,9 @@
 import test_tabs { css, open_tab }
-import ./driving { black, board, drag, open_blank, painted, point_at, red }
+import ./driving {
+  ask_to_remove, black, board, choose_png, drag, open_blank, painted, point_at, red, slate,
+}
+import ./rules/pictures { flag }
+import ./rules/png_file
 
 with test_tabs
 
@@ -38,6 +42,20 @@ test "typing a name runs no shortcuts" {
   tab = open_tab("/")
   tab.type("Name", "fox 2")
   expect tab.attribute("Brush", "aria-pressed") == "true" and tab.count(css("dialog")) == 0
+}
+
+test "no shortcut replaces an open dialog" {
+  tab = open_tab("/")
+  title = each("Remove {slate}", "Import a picture")
+  if title == "Import a picture" {
+    choose_png(tab, "a.png", png_file.encode(flag()))
+  } else {
+    ask_to_remove(tab, slate)
+  }
+
+  for key in ["x", "?"] { tab.press(key) }
+
+  expect tab.texts(css("dialog h2")) == [title]
 }
 
 test "the right button erases, and Alt picks a color" {

@@ -10,13 +10,9 @@ import ../rules/png_rows { Refusal }
 import ./filing
 import ./gesture
 import ./mixing
-import ./overlay
-import ./removal
+import ./overlay { Offer }
 import ./workshop
 
-pub data Offer { key id: Int, file: File, name: Text, picture: Frozen<Bitmap> }
-
-pub var offer: Offer? = none
 var offers_made = 0
 
 pub action open_file(file: File) {
@@ -27,15 +23,13 @@ pub action open_file(file: File) {
     return toasts.show("{name} {reason_for(refusal)}", kind: :error)
   }
 
-  // A file can arrive in the middle of anything.
+  // A file can arrive in the middle of anything. Stopping these two withdraws "Replace this icon?".
   start_icon.stop()
   filing.start_from.stop()
   gesture.cancel()
   mixing.keep_trial()
-  overlay.close()
-  removal.close()
   @offers_made += 1
-  @offer = Offer { id: @offers_made, file, name, picture: Frozen.of(picture) }
+  overlay.show(:intake(Offer { id: @offers_made, file, name, picture: Frozen.of(picture) }))
 }
 
 // The header comes first, so that a huge file of another kind isn't loaded just to be refused.
@@ -53,13 +47,11 @@ fn reason_for(refusal: Refusal) -> Text {
   }
 }
 
-pub fn close() { @offer = none }
-
 // If she'd rather keep her work, the dialog stays, so that the picture can go somewhere else.
 pub action start_icon(made: Icon) {
   skip if running
 
-  if await filing.replace_icon(made) { close() }
+  if await filing.replace_icon(made) { overlay.close() }
 }
 
 // This works out the change afresh, since another tab may have added colors or retouches.
@@ -70,5 +62,5 @@ pub fn bring_in(fitted: Fitted, limit: Limit) {
 
   workshop.apply(importing.change(workshop.icon, fitted, limit))
   workshop.choose_side(fitted.side)
-  close()
+  overlay.close()
 }

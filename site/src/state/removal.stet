@@ -2,46 +2,40 @@
 // its place.
 import widgets/toasts
 import ../rules/grid { Ink }
-import ../rules/icon { Change, Icon }
+import ../rules/icon { Icon }
 import ./hand
 import ./mixing
+import ./overlay { Question }
 import ./workshop
 
-// `seen` is the icon as the question last showed it.
-pub data Question { ink: Ink, replacement: Ink, seen: Icon }
-
-// The pixels and the swatch go in one change, so one Undo brings back both.
-pub fn Question.change(self) -> Change { :remove_swatch(@ink, @replacement) }
-
-pub var question: Question? = none
+live question: Question? = if overlay.current is some(:removal(asked)) { asked } else { none }
 
 pub fn begin(ink: Ink) {
   mixing.keep_trial()
   if not workshop.catch_up() or not workshop.icon.can_remove(ink) { return }
   if workshop.icon.large.has(ink) {
     replacement = workshop.icon.palette.nearest_other(ink)
-    @question = Question { ink, replacement, seen: workshop.icon }
+    overlay.show(:removal(Question { ink, replacement, seen: workshop.icon }))
   } else {
     workshop.apply(:remove_unused_swatch(ink))
   }
 }
 
 pub fn choose(replacement: Ink) {
-  if edit @question is some(asked) { asked.replacement = replacement }
+  if @question is some(asked) { overlay.show(:removal(Question { ..asked, replacement })) }
 }
 
 pub fn accept() {
   _ = workshop.catch_up()
   review_question()
-  asked = @question.take() else return
+  asked = @question else return
+  overlay.close()
   workshop.apply(asked.change())
   hand.choose_ink(asked.replacement)
 
   // The button that had the focus may now be disabled, or gone.
   Window.focus("swatch-{asked.replacement}")
 }
-
-pub fn close() { @question = none }
 
 task follow_other_tabs {
   restart on workshop.icon
@@ -51,12 +45,12 @@ task follow_other_tabs {
 
 // The notice stays until it's dismissed, since she's likely to be in the other tab when it comes.
 fn review_question() {
-  edit asked = @question else return
+  asked = @question else return
   if obstacle(asked, workshop.icon) is some(reason) {
-    close()
+    overlay.close()
     toasts.show("Another tab has {reason}, so nothing was changed.", kind: :warning, duration: 0s)
   } else {
-    asked.seen = workshop.icon
+    overlay.show(:removal(Question { ..asked, seen: workshop.icon }))
   }
 }
 

@@ -5,7 +5,7 @@ import ../rules/stroke { Tool }
 import ../state/gesture
 import ../state/hand
 import ../state/mixing
-import ../state/overlay { Overlay }
+import ../state/overlay
 import ../state/workshop
 import ./tool_labels { key_for, label_of }
 
@@ -16,15 +16,16 @@ pub type Action =
   | mirror_top_bottom
   | undo
   | redo
-  | show(Overlay)
+  | export
+  | help
 
 const fixed_commands: List<Command<Action>> = [
   Command { id: :mirror_left_right, label: "Mirror left and right", keys: "m" },
   Command { id: :mirror_top_bottom, label: "Mirror top and bottom", keys: "shift+m" },
   Command { id: :undo, label: "Undo", keys: "mod+z" },
   Command { id: :redo, label: "Redo", keys: "mod+shift+z" },
-  Command { id: :show(:export), label: "Export", keys: "x" },
-  Command { id: :show(:help), label: "Help", keys: "?" },
+  Command { id: :export, label: "Export", keys: "x" },
+  Command { id: :help, label: "Help", keys: "?" },
 ]
 
 var listener = shortcuts.Listener()
@@ -65,6 +66,7 @@ pub fn run(chosen: Action) {
     :mirror_top_bottom => hand.toggle_top_bottom()
     :undo => workshop.undo_step()
     :redo => workshop.redo_step()
-    :show(dialog) => overlay.show(dialog)
+    :export => overlay.show(:export)
+    :help => overlay.show(:help)
   }
 }

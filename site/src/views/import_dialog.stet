@@ -4,13 +4,14 @@ import ../rules/grid { Side }
 import ../rules/icon { Icon, large_sides }
 import ../rules/importing
 import ../rules/palette { Limit, max_colors }
-import ../state/intake { Offer }
+import ../state/intake
+import ../state/overlay { Offer }
 import ../state/shown
 import ../state/workshop
 import ./dialog_title { DialogTitle }
 import ./picture { Picture }
 
-pub view ImportDialog(offer: Offer) {
+pub view ImportDialog(offer: Offer, on.close) {
   var new_side: Side = importing.first_side(offer.picture.value)
   var chosen_limit: Limit = max_colors
 
@@ -37,8 +38,8 @@ pub view ImportDialog(offer: Offer) {
     if @target is none { intake.start_icon(@made) } else { intake.bring_in(@fitted, @limit) }
   }
 
-  <dialog.Dialog class="roomy" aria-label="Import" on.close={intake.close()}>
-    <DialogTitle title="Import a picture" on.close={intake.close()}/>
+  <dialog.Dialog class="roomy" aria-label="Import" on.close={on.close()}>
+    <DialogTitle title="Import a picture" on.close={on.close()}/>
     <div class="halves">
       <div class="stack">
         <Given offer={offer}/>
@@ -58,7 +59,7 @@ pub view ImportDialog(offer: Offer) {
       <Outcome offer={offer} fitted={@fitted} made={@made}/>
     </div>
     <footer>
-      <button on.click={intake.close()}>"Cancel"</button>
+      <button on.click={on.close()}>"Cancel"</button>
       <button class="primary" autofocus on.click={accept()}>"Import"</button>
     </footer>
   </dialog.Dialog>

@@ -1,17 +1,18 @@
 import widgets/dialog
 import ../rules/grid { Ink, clear }
 import ../rules/palette { Rgb }
-import ../state/removal { Question }
+import ../state/overlay { Question }
+import ../state/removal
 import ../state/workshop
 import ./dialog_title { DialogTitle }
 
-pub view RemovalDialog(question: Question) {
+pub view RemovalDialog(question: Question, on.close) {
   colors = workshop.icon.palette.colors
   removed = colors.get(question.ink) else return
   count = workshop.icon.large.count(question.ink)
 
-  <dialog.Dialog class="roomy slim" aria-label="Remove a color" on.close={removal.close()}>
-    <DialogTitle title="Remove {removed.hex()}" on.close={removal.close()}/>
+  <dialog.Dialog class="roomy slim" aria-label="Remove a color" on.close={on.close()}>
+    <DialogTitle title="Remove {removed.hex()}" on.close={on.close()}/>
     <p>
       <Patch color={removed}/>
       "The original has {count.with_noun("pixel", "pixels")} of this color."
@@ -30,7 +31,7 @@ pub view RemovalDialog(question: Question) {
       </fieldset>
     </form>
     <footer>
-      <button on.click={removal.close()}>"Cancel"</button>
+      <button on.click={on.close()}>"Cancel"</button>
       <button class="primary" form="removal">"Remove"</button>
     </footer>
   </dialog.Dialog>
