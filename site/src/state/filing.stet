@@ -42,10 +42,12 @@ pub action open_file(file: File) {
 }
 
 pub fn save_file() {
-  download(".icon.json", "application/json", json.encode(workshop.icon))
+  download(file_name(".icon.json"), "application/json", json.encode(workshop.icon))
 }
 
-// The file is named after the icon.
-pub fn download(ending: Str, content_type: Str, body: [u8]) {
-  Files.download(Files.from_bytes(file_stem(workshop.icon.name) + ending, content_type, body))
+// Each file is named after the icon.
+pub fn file_name(ending: Str) -> Text { file_stem(workshop.icon.name) + ending }
+
+pub fn download(name: Str, content_type: Str, body: [u8]) {
+  Files.download(Files.from_bytes(name, content_type, body))
 }
