@@ -1,5 +1,7 @@
 import test_tabs { css, open_tab }
-import ./driving { board, choose_png, choose_size, drag, painted, yellow }
+import ./driving {
+  board, choose_png, choose_size, count_of, drag, painted, point_at, start_from, yellow,
+}
 import ./rules/pictures { halves }
 import ./rules/png_file
 
@@ -9,7 +11,7 @@ test "the first visit shows a rocket at four sizes" {
   tab = open_tab("/")
   expect tab.texts(css("[role=tab] strong")) == ["48 px", "32 px", "24 px", "16 px"]
   expect tab.attribute(board, "viewBox") == "0 0 48 48"
-  expect painted(tab, yellow).words().list().size == 28
+  expect count_of(tab, yellow) == 28
 }
 
 test "the board and both previews show the same derived pixels" {
@@ -31,11 +33,10 @@ test "the page fits each screen, and the board holds still while it's retouched"
   (width, height) = each((340, 700), (390, 800), (800, 1000), (980, 640))
   tab = open_tab("/")
   tab.resize(width, height)
-  tab.click("New")
-  tab.click("Blank, 64 × 64")
+  start_from(tab, "Blank, 64 × 64")
   tab.press("2")
   tab.press("f")
-  driving.point_at(tab, 1, 1)
+  point_at(tab, 1, 1)
   before = tab.bounding_box(board)
   drag(tab, [(1, 1)])
   expect tab.is_visible("2304 retouched") and tab.bounding_box(board) == before

@@ -3,14 +3,16 @@ import json
 import random
 import test_tabs { BrowserTab, css, open_blank_tab, wait }
 import ./driving {
-  accept_import, accept_removal, board, choose_replacement, choose_png, choose_size,
+  accept_import, accept_removal, ask_to_remove, board, choose_png, choose_replacement, choose_size,
+  slate, start_from,
 }
-import ./rules/grid { Ink, Point, Side }
+import ./rules/grid { Point, Side }
 import ./rules/icon { Change, Dab, Icon }
 import ./rules/palette { Rgb }
 import ./rules/pictures { solid }
 import ./rules/png_file
 import ./rules/samples { Sample }
+import ./rules/sketches { dot }
 import ./rules/stroke { Tool }
 import ./views/tool_labels { label_of }
 
@@ -35,7 +37,7 @@ fn saved_by(tab: BrowserTab) -> Icon {
 // The other tab has added a color, and has put a dot of it at 9, 9.
 fn with_teal_dot(side: Side) -> Icon {
   var made = blank.after(some(:set_color(13, teal)))
-  made.apply(:paint(side, [Dab { point: Point(9, 9), ink: 13 }]))
+  made.apply(dot(side, 9, 9, 13))
   made
 }
 
@@ -67,8 +69,7 @@ test "a new color doesn't replace one that this tab hadn't heard of" {
 
 test "New asks before it replaces work that this tab hadn't heard of" {
   tab = open_behind(blank, with_teal_dot(32))
-  tab.click("New")
-  tab.click("Example: Potion")
+  start_from(tab, "Example: Potion")
   expect saved_by(tab) == with_teal_dot(32) and tab.is_visible("Replace this icon?")
 }
 
@@ -113,7 +114,7 @@ fn take_step(tab: BrowserTab, step: Step) {
       tab.type("Name", "Fox")
       tab.press("enter")
     }
-    :start_anew => for label in ["New", "Example: Potion"] { tab.click(label) }
+    :start_anew => start_from(tab, "Example: Potion")
   }
 }
 
@@ -132,8 +133,8 @@ test "a step saves the same icon, whether or not the tab had heard of the last s
 }
 
 test "but Release all leaves a retouch that this tab hadn't shown" {
-  shown = blank.after(some(:paint(16, [Dab { point: Point(1, 1), ink: 1 }])))
-  tab = open_behind(shown, shown.after(some(:paint(16, [Dab { point: Point(9, 9), ink: 1 }]))))
+  shown = blank.after(some(dot(16, 1, 1, 1)))
+  tab = open_behind(shown, shown.after(some(dot(16, 9, 9, 1))))
   choose_size(tab, 16)
   tab.click("Release all")
   expect saved_by(tab).retouched(16) == [Point(9, 9)]
@@ -176,11 +177,6 @@ test "an import that's meant for the original doesn't retouch a larger icon that
 }
 
 // The rocket's slate has ink 4, and the blue that's nearest to it has 9.
-fn ask_to_remove_slate(tab: BrowserTab) {
-  tab.click("#7d86a8")
-  tab.click("Remove this color")
-}
-
 fn rocket_after(changes: [Change]) -> Icon {
   var made = Sample.rocket.icon()
   for change in changes { made.apply(change) }
@@ -188,12 +184,11 @@ fn rocket_after(changes: [Change]) -> Icon {
   made
 }
 
-fn corner(side: Side, ink: Ink) -> Change { :paint(side, [Dab { point: Point(0, 0), ink }]) }
-
 test "a removal keeps what was saved while its question was open" {
   tab = open_behind(Sample.rocket.icon(), Sample.rocket.icon())
-  ask_to_remove_slate(tab)
-  newer = rocket_after([:set_color(9, teal), :set_color(13, teal), corner(48, 4), corner(24, 13)])
+  ask_to_remove(tab, slate)
+  newer =
+    rocket_after([:set_color(9, teal), :set_color(13, teal), dot(48, 0, 0, 4), dot(24, 0, 0, 13)])
   is_heard = each(false, true)
   tab.store(:local, "icon", json.encode(newer), is_heard: is_heard)
   if is_heard {
@@ -214,11 +209,11 @@ test "a removal changes nothing, and says why, if another tab has got in its way
     (rocket_after([:remove_swatch(9, 1)]), "removed or replaced #3577d9"),
     (rocket_after([:remove_swatch(4, 1), :set_color(4, teal)]), "removed or replaced #7d86a8"),
     (rocket_after([:remove_swatch(9, 1), :set_color(9, teal)]), "removed or replaced #3577d9"),
-    (rocket_after([corner(24, 4)]), "used that color in a retouch"),
+    (rocket_after([dot(24, 0, 0, 4)]), "used that color in a retouch"),
     (Sample.potion.icon(), "replaced the icon"),
   )
   tab = open_behind(Sample.rocket.icon(), Sample.rocket.icon())
-  ask_to_remove_slate(tab)
+  ask_to_remove(tab, slate)
   is_heard = each(false, true)
   tab.store(:local, "icon", json.encode(newer), is_heard: is_heard)
   if not is_heard { tab.click(accept_removal) }
@@ -228,9 +223,9 @@ test "a removal changes nothing, and says why, if another tab has got in its way
 }
 
 test "a color isn't removed for Transparent if another tab has made it the last one" {
-  var newer = blank.after(some(corner(32, 4)))
+  var newer = blank.after(some(dot(32, 0, 0, 4)))
   tab = open_behind(newer, newer)
-  ask_to_remove_slate(tab)
+  ask_to_remove(tab, slate)
   choose_replacement(tab, "Transparent")
   for ink in blank.palette.colors.keys() { newer.apply(:remove_unused_swatch(ink)) }
 
@@ -241,7 +236,7 @@ test "a color isn't removed for Transparent if another tab has made it the last 
 }
 
 test "a color that looked unused is asked about, if another tab has drawn with it" {
-  tab = open_behind(blank, blank.after(some(corner(32, 4))))
-  ask_to_remove_slate(tab)
+  tab = open_behind(blank, blank.after(some(dot(32, 0, 0, 4))))
+  ask_to_remove(tab, slate)
   expect tab.is_visible("The original has 1 pixel of this color.")
 }

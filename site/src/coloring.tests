@@ -1,6 +1,7 @@
 import test_tabs { css, open_tab }
 import ./driving {
-  ask_to_remove, black, choose_size, drag, open_blank, painted, red, swatches, yellow,
+  ask_to_remove, black, choose_size, drag, green, open_blank, painted, purple, red, swatches,
+  yellow,
 }
 
 with test_tabs
@@ -49,10 +50,10 @@ test "removing a color from a full palette makes room for one, which comes last 
   for _ in 0..12 { tab.click("Add a color") }
 
   expect tab.is_disabled("Add a color")
-  ask_to_remove(tab, "#4cb868")
+  ask_to_remove(tab, green)
   tab.click("Add a color")
   colors = swatches(tab)
-  expect colors.size == 24 and colors[10] == "#8a5a44" and colors[23] == "#9b6bf0"
+  expect colors.size == 24 and colors[10] == "#8a5a44" and colors[23] == purple
   expect tab.is_disabled("Add a color")
 
   // The added colors all look alike, so this goes by place. Transparent comes before them all.

@@ -1,19 +1,13 @@
-import test_tabs { BrowserTab, css, open_blank_tab, open_tab }
+import test_tabs { BrowserTab, css, open_blank_tab }
 import ./driving {
-  black, blue, choose_size, count_of, drag, open_blank, painted, red, white, yellow,
+  black, blue, choose_size, click_each, count_of, drag, open_blank, painted, pixels_of, red, white,
+  yellow,
 }
-import ./rules/grid { Point, Side }
+import ./rules/grid { Point }
 import ./rules/icon { Icon }
-import ./rules/shapes
+import ./rules/sketches { inset_box }
 
 with test_tabs
-
-fn inset_box(side: Int, margin: Int) -> List<Point> {
-  shapes.box(Point(margin, margin), Point(side - 1 - margin, side - 1 - margin))
-}
-
-// A size's outermost rows and columns, as `painted` lists them.
-fn rim(side: Int) -> List<Text> { inset_box(side, 0).map(point => "{point.x},{point.y}") }
 
 test "a box near the edge is still in the smaller sizes once the background is filled" {
   tab = open_blank()
@@ -25,8 +19,8 @@ test "a box near the edge is still in the smaller sizes once the background is f
   drag(tab, [(0, 0)])
   for (side, inside) in [(16, 196), (12, 100)] {
     choose_size(tab, side)
-    expect painted(tab, black) == rim(side).join(" ")
-    expect painted(tab, white).words().list().size == inside
+    expect pixels_of(tab, black) == inset_box(side, 0)
+    expect count_of(tab, white) == inside
   }
 }
 
@@ -40,39 +34,27 @@ test "a saved icon keeps its retouch, and the rest of its rim is derived afresh"
   choose_size(tab, 16)
   expect tab.texts(css("[role=tab] small")) == ["original", "derived", "1 retouched", "derived"]
   expect painted(tab, red) == "5,0"
-  expect painted(tab, black) == rim(16).filter(it => it != "5,0").join(" ")
+  expect pixels_of(tab, black) == inset_box(16, 0).filter(it => it != Point(5, 0))
 
   tab.click("Release")
   drag(tab, [(5, 0)])
-  expect painted(tab, red) == "" and painted(tab, black) == rim(16).join(" ")
+  expect painted(tab, red) == "" and pixels_of(tab, black) == inset_box(16, 0)
 }
 
-fn pixels_of(tab: BrowserTab, color: Str) -> List<Point> {
-  painted(tab, color).words().map(pixel => {
-    numbers = pixel.split(',').filter_map(it => it.to_int())
-    Point(numbers[0], numbers[1])
-  })
-}
-
-fn choose(tab: BrowserTab, labels: [Str]) {
-  for label in labels { tab.click(label) }
-}
-
-fn open_on_blue(side: Side) -> BrowserTab {
-  tab = open_tab("/")
-  choose(tab, ["New", "Blank, {side} × {side}", "Fill", blue])
+fn fill_board(tab: BrowserTab, color: Str) {
+  click_each(tab, ["Fill", color])
   drag(tab, [(0, 0)])
-  tab
 }
 
 test "case 5: a triangle's outline keeps its filling from the background" {
-  tab = open_on_blue(32)
-  choose(tab, ["Line", black])
+  tab = open_blank()
+  fill_board(tab, blue)
+  click_each(tab, ["Line", black])
   for (from, to) in [((16, 8), (24, 23)), ((24, 23), (9, 23)), ((9, 23), (16, 8))] {
     drag(tab, [from, to])
   }
 
-  choose(tab, ["Fill", yellow])
+  click_each(tab, ["Fill", yellow])
   drag(tab, [(16, 18)])
   for side in [24, 16, 12] {
     choose_size(tab, side)
@@ -84,8 +66,9 @@ test "case 5: a triangle's outline keeps its filling from the background" {
 
 test "case 6: a white box of Width 2 is a closed box at every size" {
   (original, from, to) = each((32, 5, 25), (64, 9, 53))
-  tab = open_on_blue(original)
-  choose(tab, ["Box", white, "Width 2"])
+  tab = open_blank(side: original)
+  fill_board(tab, blue)
+  click_each(tab, ["Box", white, "Width 2"])
   drag(tab, [(from, from), (to, to)])
   for side in Icon.blank("", original).sides()[1..] {
     choose_size(tab, side)
@@ -100,13 +83,13 @@ test "case 6: a white box of Width 2 is a closed box at every size" {
 }
 
 test "case 7: a highlight leaves a bold outline whole" {
-  tab = open_tab("/")
-  choose(tab, ["New", "Blank, 48 × 48", "Box", "Width 3"])
+  tab = open_blank(side: 48)
+  click_each(tab, ["Box", "Width 3"])
   drag(tab, [(9, 9), (38, 38)])
-  choose(tab, ["Fill", red])
+  click_each(tab, ["Fill", red])
   drag(tab, [(24, 24)])
   (tool, end) = each(("Box", (36, 36)), ("Line", (36, 11)))
-  choose(tab, [tool, white, "Width 1"])
+  click_each(tab, [tool, white, "Width 1"])
   drag(tab, [(11, 11), end])
   for side in [32, 24, 16] {
     choose_size(tab, side)
@@ -124,7 +107,7 @@ test "a thin, lighter line around an outline can take its place" {
   drag(tab, [(5, 5), (26, 26)])
   tab.click(white)
   drag(tab, [(4, 4), (27, 27)])
-  choose(tab, ["Fill", red])
+  click_each(tab, ["Fill", red])
   drag(tab, [(16, 16)])
   choose_size(tab, 16)
   expect [white, red, black].map(color => count_of(tab, color)) == [44, 100, 0]

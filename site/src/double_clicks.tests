@@ -2,7 +2,8 @@ import json
 import test_tabs { BrowserTab, css, open_tab, role, wait }
 import ./driving {
   Pointer, accept_import, accept_removal, ask_to_remove, black, blue, board, choose_png,
-  choose_size, count_of, drag, lift, painted, point_at, put_down, slate, swatches,
+  choose_size, click_each, count_of, drag, green, lift, painted, point_at, put_down, slate,
+  start_from, swatches,
 }
 import ./rules/icon { Icon, repaint }
 import ./rules/pictures { flag }
@@ -11,16 +12,10 @@ import ./rules/sketches { speckles }
 
 with test_tabs
 
-const green = "#4cb868"
-
 fn open_on_laptop() -> BrowserTab {
   tab = open_tab("/")
   tab.resize(1280, 800)
   tab
-}
-
-fn start_from(tab: BrowserTab, choice: Str) {
-  for label in ["New", choice] { tab.click(label) }
 }
 
 type Pace = at_once | slowly
@@ -209,7 +204,7 @@ test "both halves of a double click on the board count" {
   tab = open_on_laptop()
   start_from(tab, "Blank, 32 × 32")
   drag(tab, [(9, 9)])
-  for label in ["Mirror left and right", "Pick"] { tab.click(label) }
+  click_each(tab, ["Mirror left and right", "Pick"])
 
   // The first half takes the color and hands back the brush, which the second paints with.
   point_at(tab, 9, 9)

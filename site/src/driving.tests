@@ -1,14 +1,23 @@
 // Steps and questions that the page tests share.
 import test_tabs { BrowserTab, css, open_tab }
+import ./rules/grid { Point }
 
 pub const board = css("#board")
 
-pub fn open_blank() -> BrowserTab {
+pub fn click_each(tab: BrowserTab, labels: [Str]) {
+  for label in labels { tab.click(label) }
+}
+
+// Takes one of the New menu's choices.
+pub fn start_from(tab: BrowserTab, choice: Str) { click_each(tab, ["New", choice]) }
+
+pub fn open_new(choice: Str) -> BrowserTab {
   tab = open_tab("/")
-  tab.click("New")
-  tab.click("Blank, 32 × 32")
+  start_from(tab, choice)
   tab
 }
+
+pub fn open_blank(side: Int = 32) -> BrowserTab { open_new("Blank, {side} × {side}") }
 
 pub fn point_at(tab: BrowserTab, x: Int, y: Int) { tab.point_at(board, F64(x) + 0.5, F64(y) + 0.5) }
 
@@ -53,24 +62,29 @@ pub fn choose_size(tab: BrowserTab, side: Int) {
   tab.click(css("[role=tab]", showing: "{side} px"))
 }
 
-// The pixels that a picture paints in one color, as "x,y" in reading order. A pixel that's painted
-// twice is listed twice.
-pub fn painted(tab: BrowserTab, color: Str, picture: Str = "#board") -> Text {
+// The pixels that a picture paints in one color, in reading order. A pixel that's painted twice is
+// listed twice.
+pub fn pixels_of(tab: BrowserTab, color: Str, picture: Str = "#board") -> List<Point> {
   layer = css("{picture} .pixels path[fill='{color}ff']")
-  if tab.count(layer) == 0 { return "" }
+  if tab.count(layer) == 0 { return [] }
   path = tab.attribute(layer, "d") else panic("a layer has a path")
-  var pixels = List<(Int, Int)>()
+  var pixels = List<Point>()
   for rect in numbers_in(path).chunks(5) {
     [left, top, width, height, _] = rect else panic("a rectangle has five numbers")
     for y in top..top + height {
-      for x in left..left + width { pixels.push((y, x)) }
+      for x in left..left + width { pixels.push(Point(x, y)) }
     }
   }
 
-  pixels.sorted().map(((y, x)) => "{x},{y}").join(" ")
+  pixels.sorted_by(it => (it.y, it.x))
 }
 
-pub fn count_of(tab: BrowserTab, color: Str) -> Int { painted(tab, color).words().list().size }
+// The same pixels as a text, such as "1,2 2,2".
+pub fn painted(tab: BrowserTab, color: Str, picture: Str = "#board") -> Text {
+  pixels_of(tab, color, picture: picture).map(it => "{it.x},{it.y}").join(" ")
+}
+
+pub fn count_of(tab: BrowserTab, color: Str) -> Int { pixels_of(tab, color).size }
 
 fn numbers_in(text: Str) -> List<Int> {
   text.bytes.split_where(letter => not letter.is_digit()).filter_map(it => it.utf8_lossy().to_int())
@@ -82,6 +96,10 @@ pub const red = "#ef4b57"
 pub const yellow = "#ffdc5e"
 pub const blue = "#3577d9"
 pub const slate = "#7d86a8"
+pub const green = "#4cb868"
+
+// Each added color starts as this.
+pub const purple = "#9b6bf0"
 
 // The palette's colors, which come after Transparent and before Add a color.
 pub fn swatches(tab: BrowserTab) -> List<Text> {
@@ -98,10 +116,7 @@ pub fn chosen_tool(tab: BrowserTab) -> Text { tab.texts(css(".tool[aria-pressed=
 
 pub const accept_import = css("dialog[aria-label=Import] .primary")
 
-pub fn ask_to_remove(tab: BrowserTab, color: Str) {
-  tab.click(color)
-  tab.click("Remove this color")
-}
+pub fn ask_to_remove(tab: BrowserTab, color: Str) { click_each(tab, [color, "Remove this color"]) }
 
 pub const accept_removal = css("dialog[aria-label='Remove a color'] .primary")
 

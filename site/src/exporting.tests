@@ -1,5 +1,5 @@
 import test_tabs { BrowserTab, css, open_tab }
-import ./driving { choose_size, drag, open_blank, red, tab_back_to }
+import ./driving { choose_size, click_each, drag, open_blank, red, tab_back_to }
 import ./rules/bitmap { Bitmap }
 import ./rules/ico_file
 import ./rules/png_file
@@ -87,8 +87,7 @@ test "a PNG has a solid square for each pixel, retouches included" {
 
 test "every size is downloaded as a PNG, at the chosen scale" {
   tab = open_tab("/")
-  for label in ["Export", "PNG", "4×", "Download every size"] { tab.click(label) }
-
+  click_each(tab, ["Export", "PNG", "4×", "Download every size"])
   (files, rocket) = (tab.downloads(), Sample.rocket.icon())
   expect files.size == 4
   for index, side in [48, 32, 24, 16] {
@@ -99,8 +98,7 @@ test "every size is downloaded as a PNG, at the chosen scale" {
 
 test "case 7: the ICO is one file, which is named after the icon" {
   tab = open_tab("/")
-  for label in ["Export", "PNG", "4×", "ICO", "Download ICO"] { tab.click(label) }
-
+  click_each(tab, ["Export", "PNG", "4×", "ICO", "Download ICO"])
   expect tab.texts(css("dialog p")) == ["rocket.ico holds every size: 48, 32, 24, 16 px."]
   expect tab.downloads().map(file => file.name) == ["rocket.ico"]
   expect tab.downloads()[0].body == ico_file.encode(Sample.rocket.icon())
@@ -109,11 +107,9 @@ test "case 7: the ICO is one file, which is named after the icon" {
 test "if the name has no letter or digit, each file is named icon" {
   tab = open_blank()
   tab.type("Name", "!?")
-  for label in ["Save as a file", "Export", "Download 32 px", "PNG"] { tab.click(label) }
-
+  click_each(tab, ["Save as a file", "Export", "Download 32 px", "PNG"])
   tab.click(css("dialog button", text: "2×"))
-  for label in ["Download 32 px", "ICO", "Download ICO"] { tab.click(label) }
-
+  click_each(tab, ["Download 32 px", "ICO", "Download ICO"])
   expect tab.downloads().map(file => file.name)
     == ["icon.icon.json", "icon-32.svg", "icon-32@2x.png", "icon.ico"]
 }

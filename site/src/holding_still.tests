@@ -1,5 +1,8 @@
 import test_tabs { BoundingBox, BrowserTab, css, open_tab, wait }
-import ./driving { Pointer, board, lift, painted, put_down, slide_to, swatches }
+import ./driving {
+  Pointer, board, click_each, lift, pixels_of, put_down, slide_to, start_from, swatches,
+}
+import ./rules/grid { Point }
 
 with test_tabs
 
@@ -10,8 +13,8 @@ fn center_of(place: BoundingBox, x: Int, y: Int) -> (F64, F64) {
   (place.x + (F64(x) + 0.5) * place.width / 48.0, place.y + (F64(y) + 0.5) * place.height / 48.0)
 }
 
-fn opaque_pixels(tab: BrowserTab) -> List<Text> {
-  swatches(tab).flat_map(color => painted(tab, color).words().map(it => it.utf8_lossy()))
+fn opaque_pixels(tab: BrowserTab) -> List<Point> {
+  swatches(tab).flat_map(color => pixels_of(tab, color))
 }
 
 test "case 4: at the end of a tablet's page, a straight stroke erases just its row" {
@@ -29,7 +32,7 @@ test "case 4: at the end of a tablet's page, a straight stroke erases just its r
   lift(tab, pointer)
   kept = Set.of(opaque_pixels(tab))
   erased = pixels.filter(it => not kept.has(it))
-  expect erased.sorted() == List.filled_by(30, index => "{9 + index},28").sorted()
+  expect erased.sorted_by(it => it.x) == List.filled_by(30, index => Point(9 + index, 28))
   expect place.y < -300.0 and tab.bounding_box(board) == place
 }
 
@@ -39,12 +42,10 @@ type Upset = fewer_marks | more_marks | first_retouch | pick | name_saved | whee
 fn prepare(tab: BrowserTab, upset: Upset) {
   match upset {
     :fewer_marks => tab.click("Move")
-    :more_marks => for label in ["Mirror left and right", "Mirror top and bottom"] {
-      tab.click(label)
-    }
+    :more_marks => click_each(tab, ["Mirror left and right", "Mirror top and bottom"])
     :first_retouch => {
-      for label in ["New", "Blank, 64 × 64", "Fill"] { tab.click(label) }
-
+      start_from(tab, "Blank, 64 × 64")
+      tab.click("Fill")
       tab.press("2")
     }
     :pick => tab.click("Pick")

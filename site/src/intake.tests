@@ -1,8 +1,12 @@
 import test_tabs { BrowserTab, css, open_tab }
-import ./driving { accept_import, black, choose_png, choose_size, painted, tab_back_to, white }
+import ./driving {
+  accept_import, black, board, choose_png, choose_size, click_each, painted, pixels_of, swatches,
+  tab_back_to, white,
+}
 import ./rules/bitmap { Bitmap }
 import ./rules/pictures { edited_rocket, flag, halves, nearly_white, solid }
 import ./rules/png_file
+import ./rules/sketches { extent_of }
 
 with test_tabs
 
@@ -12,14 +16,9 @@ fn open_with(picture: Bitmap, name: Str = "a.png") -> BrowserTab {
   tab
 }
 
-// The first and last of the board's pixels that have a color, and how many do.
 fn extent(tab: BrowserTab, color: Str, picture: Str = "#board") -> Text {
-  text = painted(tab, color, picture: picture)
-  points = text.split(' ').list()
-  "{points[0]} to {points[points.size - 1]}: {points.size}"
+  extent_of(pixels_of(tab, color, picture: picture))
 }
-
-fn swatch_count(tab: BrowserTab) -> Int { tab.count(css(".swatch[aria-label^='#']")) }
 
 fn findings(tab: BrowserTab) -> List<Text> { tab.texts(css(".outcome p")) }
 
@@ -33,7 +32,7 @@ test "case 1: a picture is previewed, and then becomes a new icon in one step" {
   expect tab.stored(:local, "icon") is none
 
   tab.click(accept_import)
-  expect tab.value("Name") == "flag" and swatch_count(tab) == 2
+  expect tab.value("Name") == "flag" and swatches(tab).size == 2
   expect extent(tab, "#008080") == "5,11 to 18,20: 140"
   expect extent(tab, "#ffcc00") == "19,11 to 25,20: 70"
   tab.click("Undo")
@@ -54,7 +53,7 @@ test "case 3: a lower limit loses colors, and the dialog says so" {
   tab.type("Most colors", "2")
   expect findings(tab)[1] == "Colors were lost: 1 became the nearest in the palette."
   tab.click(accept_import)
-  expect extent(tab, "#ffffff") == "4,0 to 31,31: 1020" and swatch_count(tab) == 2
+  expect extent(tab, "#ffffff") == "4,0 to 31,31: 1020" and swatches(tab).size == 2
 }
 
 test "a new icon only replaces work after asking, and a no leaves the dialog open" {
@@ -73,24 +72,24 @@ test "a new icon only replaces work after asking, and a no leaves the dialog ope
 fn retouch_counts(tab: BrowserTab) -> Text { tab.texts(css("[role=tab] small"))[1..].join(", ") }
 
 test "case 4: the original is replaced, and one Undo brings it back with its colors" {
-  (limit, green, colors) = each(("24", "#40c060", 13), ("12", "#4cb868", 12))
+  (limit, shade, colors) = each(("24", "#40c060", 13), ("12", "#4cb868", 12))
   tab = open_with(solid(48, 48, 0x40c060ff))
   outline = painted(tab, black)
   tab.click("Original")
   tab.type("Most colors", limit)
   expect tab.count(css(".colors li")) == colors
   tab.click(accept_import)
-  expect extent(tab, green) == "0,0 to 47,47: 2304" and swatch_count(tab) == colors
-  expect extent(tab, green, picture: ".day [data-side='16']") == "0,0 to 15,15: 224"
+  expect extent(tab, shade) == "0,0 to 47,47: 2304" and swatches(tab).size == colors
+  expect extent(tab, shade, picture: ".day [data-side='16']") == "0,0 to 15,15: 224"
   tab.click("Undo")
-  expect painted(tab, black) == outline and swatch_count(tab) == 12 and tab.is_disabled("Undo")
+  expect painted(tab, black) == outline and swatches(tab).size == 12 and tab.is_disabled("Undo")
 }
 
 test "case 4: canceling changes nothing" {
   tab = open_with(solid(48, 48, 0x40c060ff))
   tab.click("Original")
   if each(false, true) { tab.click("Cancel") } else { tab.press("escape") }
-  expect tab.count(css("dialog")) == 0 and swatch_count(tab) == 12
+  expect tab.count(css("dialog")) == 0 and swatches(tab).size == 12
   expect tab.stored(:local, "icon") is none and tab.is_disabled("Undo")
 }
 
@@ -110,14 +109,13 @@ test "case 5: a size that was edited elsewhere gains two retouches, whatever the
   tab.click(css("dialog button", text: "16 px"))
   tab.click(accept_import)
   expect painted(tab, "#008080") == "0,0" and painted(tab, white).starts_with("7,1 ")
-  expect retouch_counts(tab) == "derived, derived, 34 retouched" and swatch_count(tab) == 13
+  expect retouch_counts(tab) == "derived, derived, 34 retouched" and swatches(tab).size == 13
 }
 
 test "case 6: a size's own PNG adds no retouch, and no step to undo" {
   tab = open_tab("/")
   choose_size(tab, 24)
-  for label in ["Export", "PNG", "4×", "Download 24 px", "Close"] { tab.click(label) }
-
+  click_each(tab, ["Export", "PNG", "4×", "Download 24 px", "Close"])
   file = tab.downloads()[0]
   choose_png(tab, file.name, file.body)
   expect tab.is_visible("rocket-24@4x.png, 96 × 96")
@@ -154,7 +152,7 @@ test "a file can be dropped on the page, even while another dialog or picture is
   tab.add_file("halves.png", "image/png", png_file.encode(halves()))
   is_exporting = each(false, true)
   if is_exporting { tab.click("Export") }
-  tab.drop_files(if is_exporting { css("dialog") } else { driving.board }, ["flag.png"])
+  tab.drop_files(if is_exporting { css("dialog") } else { board }, ["flag.png"])
   tab.click("Original")
   tab.drop_files(css("dialog"), ["halves.png", "flag.png"])
   tab.click(accept_import)
@@ -175,8 +173,7 @@ test "a dropped picture withdraws a question about replacing the icon with somet
   tab.click("Add a color")
   choose_png(tab, "flag.png", png_file.encode(flag()))
   labels: List<Text> = each([accept_import], ["Cancel", "New", "Example: Potion"])
-  for label in labels { tab.click(label) }
-
+  click_each(tab, labels)
   tab.drop_files(css("dialog.confirm"), ["flag.png"])
   expect tab.count(css("dialog.confirm")) == 0 and tab.is_visible("flag.png, 21 × 10")
 }
@@ -185,10 +182,10 @@ test "a color that's on trial is kept before a dropped picture is matched to the
   tab = open_tab("/")
   tab.add_file("flag.png", "image/png", png_file.encode(flag()))
   tab.type("Change this color", "#008080")
-  tab.drop_files(driving.board, ["flag.png"])
+  tab.drop_files(board, ["flag.png"])
   tab.click("Original")
   tab.click(accept_import)
-  expect swatch_count(tab) == 13 and extent(tab, "#008080") == "13,19 to 26,28: 140"
+  expect swatches(tab).size == 13 and extent(tab, "#008080") == "13,19 to 26,28: 140"
 }
 
 test "the dialog works by keyboard" {
@@ -202,5 +199,5 @@ test "the dialog works by keyboard" {
   for _ in 0..6 { tab.press("tab") }
 
   tab.press("enter")
-  expect tab.value("Name") == "Rocket" and swatch_count(tab) == 12 and painted(tab, black) == ""
+  expect tab.value("Name") == "Rocket" and swatches(tab).size == 12 and painted(tab, black) == ""
 }

@@ -1,22 +1,14 @@
 import test_tabs { BrowserTab, css, open_tab }
 import ./driving {
   accept_import, accept_removal, ask_to_remove, blue, board, choose_png, choose_replacement,
-  choose_size, count_of, drag, open_blank, painted, red, slate, swatches, white,
+  choose_size, chosen_color, click_each, count_of, drag, green, open_blank, open_new, painted,
+  purple, red, slate, swatches, white,
 }
 import ./rules/bitmap { Bitmap }
 import ./rules/pictures { flag }
 import ./rules/png_file
 
 with test_tabs
-
-const purple = "#9b6bf0"
-
-fn open_example(title: Str) -> BrowserTab {
-  tab = open_tab("/")
-  for label in ["New", "Example: {title}"] { tab.click(label) }
-
-  tab
-}
 
 fn open_imported(picture: Bitmap) -> BrowserTab {
   tab = open_tab("/")
@@ -62,21 +54,20 @@ test "case 1: canceling changes nothing, and the next question starts afresh" {
 }
 
 test "case 2: she can choose another swatch, and an unused color goes without a question" {
-  tab = open_example("Potion")
+  tab = open_new("Example: Potion")
   ask_to_remove(tab, "#b02a4f")
   expect_question(tab, "73 pixels", "#8a5a44")
   choose_replacement(tab, red)
   tab.click(accept_removal)
   expect count_of(tab, red) == 206
-  ask_to_remove(tab, "#4cb868")
+  ask_to_remove(tab, green)
   expect tab.count(css("dialog")) == 0 and swatches(tab).size == 10
 }
 
 test "case 3: the original changes whichever size is open, and whatever the mirrors" {
-  tab = open_example("Mushroom")
+  tab = open_new("Example: Mushroom")
   choose_size(tab, 16)
-  for label in ["Mirror left and right", "Mirror top and bottom"] { tab.click(label) }
-
+  click_each(tab, ["Mirror left and right", "Mirror top and bottom"])
   ask_to_remove(tab, "#c9d1e3")
   expect_question(tab, "36 pixels", "#8fe0f5")
   choose_replacement(tab, white)
@@ -193,7 +184,7 @@ test "the question works by keyboard, and leaves the focus on her choice" {
 
   tab.press("enter")
   expect swatches(tab).size == 11 and tab.is_focused(css(".swatch[aria-pressed=true]"))
-  expect tab.attribute(css(".swatch[aria-pressed=true]"), "aria-label") == choice
+  expect chosen_color(tab) == choice
 }
 
 test "on a phone, a full palette's question shows its count, its choice and its button" {

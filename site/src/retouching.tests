@@ -1,5 +1,8 @@
 import test_tabs { BrowserTab, css, open_tab }
-import ./driving { black, blue, choose_size, drag, open_blank, painted, point_at, red }
+import ./driving {
+  black, blue, choose_size, count_of, drag, open_blank, painted, pixels_of, point_at, red,
+}
+import ./rules/grid { Point }
 
 with test_tabs
 
@@ -18,8 +21,6 @@ fn open_retouched() -> BrowserTab {
   choose_size(tab, 16)
   tab
 }
-
-fn count_of(tab: BrowserTab, color: Str) -> Int { painted(tab, color).words().list().size }
 
 test "retouches outlast a change to the original, and are counted and marked" {
   tab = open_retouched()
@@ -99,5 +100,5 @@ test "a move of the original is dropped if another tab makes that size a smaller
   second.click("Undo")
   first.pointer_up()
   expect first.texts(css("[role=tab] small"))[..2] == ["original", "1 retouched"]
-  expect painted(first, black).words().list().has("1,1")
+  expect pixels_of(first, black).has(Point(1, 1))
 }

@@ -1,5 +1,7 @@
 import test_tabs { css, open_blank_tab, open_tab, role }
-import ./driving { black, choose_size, drag, open_blank, painted }
+import ./driving {
+  black, board, choose_size, click_each, drag, open_blank, painted, point_at, start_from,
+}
 
 with test_tabs
 
@@ -52,7 +54,7 @@ test "leaving the page saves no name that wasn't being typed" {
 test "two tabs that draw at once keep both strokes, and neither can undo the other's" {
   first = open_blank()
   second = open_tab("/")
-  driving.point_at(first, 1, 1)
+  point_at(first, 1, 1)
   first.pointer_down()
   drag(second, [(2, 2)])
   first.pointer_up()
@@ -82,8 +84,7 @@ test "work is only replaced after asking, and a saved file brings it back" {
 test "a blank icon that only has a name is replaced without a question, and Undo brings it back" {
   tab = open_blank()
   tab.type("Name", "Fox")
-  tab.click("New")
-  tab.click("Example: Potion")
+  start_from(tab, "Example: Potion")
   expect tab.count(css("dialog")) == 0 and tab.value("Name") == "Potion"
   tab.click("Undo")
   expect tab.value("Name") == "Fox"
@@ -141,9 +142,9 @@ test "paint that's meant for an original isn't put on a larger icon that has rep
   tab.type("Name", "Larger")
   tab.press("enter")
   larger = tab.stored(:local, "icon")
-  for label in ["New", "Blank, 32 × 32", "Replace", "Fill"] { tab.click(label) }
-
+  start_from(tab, "Blank, 32 × 32")
+  click_each(tab, ["Replace", "Fill"])
   tab.store(:local, "icon", larger, is_heard: false)
-  tab.press_in(driving.board, "space")
+  tab.press_in(board, "space")
   expect tab.stored(:local, "icon") == larger and tab.value("Name") == "Larger"
 }

@@ -8,6 +8,7 @@ import ./rules/grid { Point, Side, clear }
 import ./rules/icon { Change, Dab, Icon }
 import ./rules/palette { Rgb }
 import ./rules/samples { Sample }
+import ./rules/sketches { dot }
 import ./rules/stroke { Mirror, Pen, Stroke, Tool }
 import ./views/tool_labels { label_of }
 
@@ -27,9 +28,7 @@ data Session {
 // A potion, with a retouch in the middle of each smaller size, where the strokes will pass.
 fn Session.new(seed: Int) -> Session {
   var potion = Sample.potion.icon()
-  for side in potion.sides()[1..] {
-    potion.apply(:paint(side, [Dab { point: Point(side / 2, side / 2), ink: 3 }]))
-  }
+  for side in potion.sides()[1..] { potion.apply(dot(side, side / 2, side / 2, 3)) }
 
   tab = open_blank_tab()
   tab.store(:local, "icon", json.encode(potion))

@@ -1,5 +1,5 @@
 import test_tabs { BrowserTab }
-import ./driving { open_blank }
+import ./driving { open_blank, start_from }
 
 with test_tabs
 
@@ -28,8 +28,9 @@ test "Undo goes back 300 steps and forgets the older ones, and Redo comes all th
 
 test "a reload clears what could be undone and redone" {
   tab = open_blank()
-  for label in ["New", "Example: Potion", "New", "Example: Mushroom", "Undo"] { tab.click(label) }
+  for title in ["Potion", "Mushroom"] { start_from(tab, "Example: {title}") }
 
+  tab.click("Undo")
   expect tab.is_enabled("Undo") and tab.is_enabled("Redo")
   tab.reload()
   expect tab.value("Name") == "Potion" and tab.is_disabled("Undo") and tab.is_disabled("Redo")

@@ -1,8 +1,9 @@
 import random
-import ./icon { Dab, Icon, large_sides, repaint }
+import ./icon { Icon, large_sides, repaint }
 import ./palette { Rgb }
 import ./sketches {
-  Patch, filled, is_mirrored, mirrored, mirrors, patchwork, rows_of, scribbles, sketch, speckles,
+  Patch, dot, filled, inset_box, is_mirrored, mirrored, mirrors, patchwork, rows_of, scribbles,
+  sketch, speckles,
 }
 
 const starter = Palette.starter()
@@ -178,10 +179,6 @@ fn outlined(side: Side, outline: [Point], ground: Ink, line: Ink, filling: Ink) 
   grid
 }
 
-fn inset_box(side: Side, margin: Int) -> List<Point> {
-  shapes.box(Point(margin, margin), Point(side - 1 - margin, side - 1 - margin))
-}
-
 fn expect_frame(large: Grid, side: Side, rim: Ink, rest: Ink) {
   frame = outlined(side, inset_box(side, 0), clear, rim, rest)
   expect rows_of(shrink(large, side)) == rows_of(frame)
@@ -313,7 +310,8 @@ test "there's no background if one corner has another swatch, even one that look
   var made = Icon.blank("", 32)
   made.apply(repaint(outlined(32, inset_box(32, 1), white, dark, white)))
   made.apply(:set_color(13, Rgb { red: 255, green: 255, blue: 255 }))
-  made.apply(:paint(32, [Dab { point: each(board_corners(32)), ink: each(13, red, clear) }]))
+  corner = each(board_corners(32))
+  made.apply(dot(32, corner.x, corner.y, each(13, red, clear)))
   expect not made.version(16).has(dark)
 }
 

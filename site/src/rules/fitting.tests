@@ -1,12 +1,10 @@
 import ./bitmap { Length }
+import ./sketches { extent_of }
 
 fn black(width: Length, height: Length) -> Bitmap { Bitmap(width, height, (_, _) => 0x000000ff) }
 
-// The first and last opaque pixels, and how many there are.
 fn extent(picture: Bitmap, side: Side) -> Text {
-  points = fit(picture, side).pixels.filter(it => it.color is not none).map(it => it.point)
-  (first, last) = (points[0], points[points.size - 1])
-  "{first.x},{first.y} to {last.x},{last.y}: {points.size}"
+  extent_of(fit(picture, side).pixels.filter(it => it.color is not none).map(it => it.point))
 }
 
 test extent {

@@ -1,13 +1,9 @@
 import ./grid { clear }
 import ./samples { Sample }
-import ./sketches { FewInks, speckles }
+import ./sketches { FewInks, dot, speckles }
 
 fn flood(side: Side, ink: Ink) -> Change {
   :paint(side, Grid.blank(side).points().map(point => Dab { point, ink }))
-}
-
-fn dot(side: Side, x: Int, y: Int, ink: Ink) -> Change {
-  :paint(side, [Dab { point: Point(x, y), ink }])
 }
 
 expect Icon.blank("", 32).sides() == [32, 24, 16, 12]

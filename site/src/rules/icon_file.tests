@@ -1,5 +1,5 @@
 import ./samples { Sample }
-import ./sketches { Place }
+import ./sketches { Place, dot }
 import ./svg
 
 type AnyInk = u8 where it <= 24
@@ -15,8 +15,8 @@ test "a saved icon reads back the same" (name: Text, edits: List<Edit>) {
   var made = Icon.blank(name, 32)
   for step in edits {
     made.apply(match step {
-      :draw(x, y, ink) => :paint(32, [Dab { point: Point(x, y), ink }])
-      :retouch(x, y, ink) => :paint(24, [Dab { point: Point(x, y), ink }])
+      :draw(x, y, ink) => dot(32, x, y, ink)
+      :retouch(x, y, ink) => dot(24, x, y, ink)
       :mix(ink, color) => :set_color(ink, color)
       :remove(ink) => :remove_unused_swatch(ink)
       :replace(ink, other) => :remove_swatch(ink, other)
@@ -40,7 +40,7 @@ test "a file that the page once saved still opens, and exports at every size" {
 test "the last ink reads back" {
   var made = Icon.blank("", 64)
   made.apply(:set_color(24, Rgb { red: 1, green: 2, blue: 3 }))
-  made.apply(:paint(64, [Dab { point: Point(63, 62), ink: 24 }]))
+  made.apply(dot(64, 63, 62, 24))
   expect made.uses(24) and json.try_decode<Icon>(json.encode(made)) == made
 }
 

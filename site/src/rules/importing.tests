@@ -6,7 +6,7 @@ import ./pictures { edited_rocket, flag, halves, nearly_white, solid }
 import ./png_file
 import ./samples { Sample }
 import ./shapes { block }
-import ./sketches { scribbles }
+import ./sketches { dot, scribbles }
 
 fn hexes(made: Icon) -> List<Text> { made.palette.colors.map((_, color) => color.hex()) }
 
@@ -112,7 +112,7 @@ test "case 6: of two like swatches, a pixel keeps its own, or gets the first in 
   made.apply(:remove_unused_swatch(3))
   for x, ink in [u8(13), 3] {
     made.apply(:set_color(ink, purple))
-    made.apply(:paint(32, [Dab { point: Point(x, 0), ink }]))
+    made.apply(dot(32, x, 0, ink))
   }
 
   var picture = Bitmap.of(made.large, made.palette, 1)

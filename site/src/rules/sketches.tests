@@ -1,6 +1,7 @@
-// Grids for the other tests to work on.
+// Grids, shapes and changes for the other tests to work on.
 import random
 import ./grid { Grid, Ink, Point, Side, clear }
+import ./icon { Change, Dab }
 import ./shapes
 
 pub type Place = Int where 0 <= it < 32
@@ -58,6 +59,22 @@ pub fn filled(drawing: Grid, ground: Ink = 4) -> Grid {
   }
 
   grid
+}
+
+// A box that keeps this far from each of the board's edges.
+pub fn inset_box(side: Int, margin: Int) -> List<Point> {
+  shapes.box(Point(margin, margin), Point(side - 1 - margin, side - 1 - margin))
+}
+
+// The first and last of some pixels, and how many there are.
+pub fn extent_of(points: [Point]) -> Text {
+  (first, last) = (points[0], points[points.size - 1])
+  "{first.x},{first.y} to {last.x},{last.y}: {points.size}"
+}
+
+// The change that paints one pixel.
+pub fn dot(side: Side, x: Int, y: Int, ink: Ink) -> Change {
+  :paint(side, [Dab { point: Point(x, y), ink }])
 }
 
 pub type Axis = left_right | top_bottom
