@@ -134,22 +134,6 @@ test "an icon that was only enlarged comes back as it was" (
   }
 }
 
-fn expect_no_leak(side: Side, outline: [Point]) {
-  var large = Grid.blank(side)
-  for point in outline { large.set(point, 1) }
-
-  for point in shapes.region(large, Point(side / 2, side / 2)) { large.set(point, 5) }
-
-  for small in every_size(large) {
-    filling = small.points().filter(point => small.at(point) == 5)
-    expect not filling.is_empty()
-    expect (
-      small.side,
-      filling.filter(point => point.beside().any(other => small.at(other) == clear)),
-    ) == (small.side, [])
-  }
-}
-
 type Margin = Int where 0 <= it < 20
 
 test "an outlined oval or box never leaks its filling" (original: Original, margins: [Margin; 4]) {
@@ -158,8 +142,8 @@ test "an outlined oval or box never leaks its filling" (original: Original, marg
   // The shape spans at least three eighths of the icon, so that every size has room for a filling.
   [left, top, right, bottom] = margins.map(it => it % (side * 5 / 16)) else panic("four margins")
   (from, to) = (Point(left, top), Point(side - 1 - right, side - 1 - bottom))
-  expect_no_leak(side, shapes.oval(from, to))
-  expect_no_leak(side, shapes.box(from, to))
+  expect_closed(side, shapes.oval(from, to), clear, dark, red)
+  expect_closed(side, shapes.box(from, to), clear, dark, red)
 }
 
 fn paint(edit grid: Grid, points: [Point], ink: Ink) {
@@ -197,12 +181,7 @@ test "and so does a light box with the background on both sides" {
 }
 
 test "a dark circle that touches the edges of a white board holds its filling in" {
-  circle = shapes.oval(Point(0, 0), Point(31, 31))
-  for small in every_size(outlined(32, circle, white, dark, red)) {
-    filling = small.points().filter(point => small.at(point) == red)
-    expect not filling.is_empty()
-    expect filling.filter(point => point.beside().any(it => [white, clear].has(small.at(it)))) == []
-  }
+  expect_closed(32, shapes.oval(Point(0, 0), Point(31, 31)), white, dark, red)
 }
 
 test "a dark outline along the board's edge beats a highlight between it and the filling" {
@@ -217,16 +196,14 @@ expect starter.colors.size == 12
 
 fn is_darker(ink: Ink, other: Ink) -> Bool { starter.darkness(ink) > starter.darkness(other) }
 
-// At every size, a fill from the shape's middle would meet nothing but the outline.
+// At every size, the outline has no leaks, and encloses the shape's middle and nothing but filling.
 fn expect_closed(side: Side, outline: [Point], ground: Ink, line: Ink, filling: Ink) {
-  middle = middle_of(outline)
-  for small in every_size(outlined(side, outline, ground, line, filling)) {
-    start = Point(middle.x * small.side / side, middle.y * small.side / side)
-    leaks = shapes.region(small, start).filter(point => {
-      point.beside().any(it => small.at(it) != filling and small.at(it) != line)
-    })
-
-    expect small.at(start) == filling and (small.side, leaks) == (small.side, [])
+  (large, middle) = (outlined(side, outline, ground, line, filling), middle_of(outline))
+  for small in every_size(large) {
+    inside = inside_of(small, line)
+    expect (small.side, leaks(large, small, ground, line, 0)) == (small.side, [])
+    expect (small.side, inside.filter(it => small.at(it) != filling)) == (small.side, [])
+    expect inside.has(Point(middle.x * small.side / side, middle.y * small.side / side))
   }
 }
 
@@ -357,6 +334,12 @@ fn outside_of(grid: Grid, line: Ink, margin: Int) -> Set<Point> {
   reached
 }
 
+// What the line encloses.
+fn inside_of(grid: Grid, line: Ink) -> List<Point> {
+  outside = outside_of(grid, line, 0)
+  grid.points().filter(it => grid.at(it) != line and not outside.has(it))
+}
+
 // The small pixels that can be reached from outside, though they aren't the ground or lie wholly
 // within the outline.
 fn leaks(large: Grid, small: Grid, ground: Ink, line: Ink, margin: Int) -> List<Point> {
@@ -397,8 +380,7 @@ test "neither a filling nor a highlight opens an outline that's darker than all 
       )
       if setting == :background and background_of(large) != ground { continue }
 
-      outside = outside_of(large, line, 0)
-      inside = large.points().filter(it => large.at(it) != line and not outside.has(it))
+      inside = inside_of(large, line)
       if dice.chance(0.8) { paint(edit large, inside, draw_lighter(line, edit dice)) }
 
       // The highlight runs along the outline's inner edge, down to a row that may be off the board.
