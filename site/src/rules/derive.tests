@@ -60,32 +60,32 @@ expect starter.colors.size == 12
 
 fn is_darker(ink: Ink, other: Ink) -> Bool { starter.darkness(ink) > starter.darkness(other) }
 
-// What can be reached from the rim, or from this far inside it, without crossing the line.
-fn outside_of(grid: Grid, line: Ink, margin: Int) -> Set<Point> {
-  var reached = Set<Point>(), waiting = inset_box(grid.side, margin)
+// Paints in the line's ink all that can be reached from the rim, or from this far inside it,
+// without crossing the line. What's left is what the line encloses.
+fn flooded(grid: Grid, line: Ink, margin: Int) -> Grid {
+  var wet = copy grid, waiting = inset_box(grid.side, margin)
   while waiting.pop() is some(point) {
-    if not point.is_within(grid.side) or grid.at(point) == line or reached.has(point) { continue }
-    reached.add(point)
+    if not point.is_within(grid.side) or wet.at(point) == line { continue }
+    wet.set(point, line)
     waiting.extend(point.beside())
   }
 
-  reached
+  wet
 }
 
-// What the line encloses.
 fn inside_of(grid: Grid, line: Ink) -> List<Point> {
-  outside = outside_of(grid, line, 0)
-  grid.points().filter(it => grid.at(it) != line and not outside.has(it))
+  wet = flooded(grid, line, 0)
+  grid.points().filter(it => wet.at(it) != line)
 }
 
 // The small pixels that can be reached from outside, though they aren't the ground or lie wholly
 // within the outline.
 fn leaks(large: Grid, small: Grid, ground: Ink, line: Ink, margin: Int) -> List<Point> {
-  outside = outside_of(large, line, margin)
+  (wet_large, wet_small) = (flooded(large, line, margin), flooded(small, line, margin))
   scale = Scale { large: large.side, small: small.side }
-  outside_of(small, line, margin).keys().filter(cell => {
-    small.at(cell) != ground
-      or scale.points_under(cell).all(it => large.at(it) != line and not outside.has(it))
+  reached = small.points().filter(cell => wet_small.at(cell) != small.at(cell))
+  reached.filter(cell => {
+    small.at(cell) != ground or scale.points_under(cell).all(it => wet_large.at(it) != line)
   })
 }
 
@@ -98,6 +98,14 @@ fn expect_closed(side: Side, outline: [Point], ground: Ink, line: Ink, filling: 
     expect (small.side, inside.filter(it => small.at(it) != filling)) == (small.side, [])
     expect inside.has(Point(middle.x * small.side / side, middle.y * small.side / side))
   }
+}
+
+test "a gap in an outline is found as a leak" {
+  large = outlined(32, inset_box(32, 4), white, dark, red)
+  var small = shrink(large, 16)
+  expect leaks(large, small, white, dark, 0) == []
+  small.set(Point(2, 8), white)
+  expect leaks(large, small, white, dark, 0).size == 100
 }
 
 test "an outline that touches the edge of a filled icon leaves no hole there" {

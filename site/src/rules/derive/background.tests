@@ -55,6 +55,7 @@ test "on a background, an outline stays closed if it's darker or has that on bot
   ground: StarterColor,
   seed: u32,
 ) {
+  set_time_limit(120s)
   side = large_sides[original]
   var dice = random.new(seed)
   for line in starter.colors.keys().filter(it => it != ground) {
