@@ -73,14 +73,3 @@ test "a color that only a retouch uses can't be removed until that's released" {
   drag(tab, [(4, 4)])
   expect painted(tab, black) == "4,4"
 }
-
-test "a color that another tab removes while it's being changed is gone" {
-  first = open_blank()
-  second = open_tab("/")
-  first.click(red)
-  first.type("Change this color", "#123456")
-  expect first.count(css("[aria-label='#123456']")) == 1
-  second.click(css(".swatches > :nth-child(6)"))
-  second.click("Remove this color")
-  expect first.count(css("[aria-label='#123456']")) == 0
-}

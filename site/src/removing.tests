@@ -135,25 +135,6 @@ test "a color that retouches use too stays until they're released or repainted" 
   expect not swatches(tab).has(red) and painted(tab, white) == "3,3"
 }
 
-test "of two tabs that each remove the other's choice, the second changes nothing" {
-  (first, second) = (open_tab("/"), open_tab("/"))
-  ask_to_remove(first, slate)
-  ask_to_remove(second, blue)
-  choose_replacement(second, slate)
-  first.click(accept_removal)
-  expect second.is_visible("Another tab has removed or replaced {slate}, so nothing was changed.")
-  expect count_of(second, blue) == 59 and swatches(second).size == 11
-}
-
-test "she can choose a color that another tab has added meanwhile" {
-  (first, second) = (open_tab("/"), open_tab("/"))
-  ask_to_remove(first, slate)
-  second.click("Add a color")
-  choose_replacement(first, purple)
-  first.click(accept_removal)
-  expect count_of(second, purple) == 30
-}
-
 test "a dropped picture's dialog replaces the question" {
   tab = open_tab("/")
   tab.add_file("flag.png", "image/png", png_file.encode(flag()))

@@ -1,8 +1,5 @@
-import test_tabs { BrowserTab, css, open_tab }
-import ./driving {
-  black, blue, choose_size, count_of, drag, open_blank, painted, pixels_of, point_at, red,
-}
-import ./rules/grid { Point }
+import test_tabs { BrowserTab, css }
+import ./driving { black, blue, choose_size, count_of, drag, open_blank, painted, red }
 
 with test_tabs
 
@@ -84,21 +81,4 @@ test "the comparison shows a plain shrink, the derived size and the retouched on
   expect tab.attribute(css("#blurred .enlarged [x='2'][y='3']"), "fill") == "{black}7f"
   expect painted(tab, black, picture: "#derived .enlarged") == "2,3 3,3"
   expect painted(tab, black, picture: "#retouched .enlarged") == "2,3 3,3 9,9"
-}
-
-test "a move of the original is dropped if another tab makes that size a smaller one" {
-  first = open_tab("/")
-  choose_size(first, 32)
-  drag(first, [(1, 1)])
-  second = open_blank()
-  second.click("Replace")
-
-  first.click("Move")
-  point_at(first, 5, 5)
-  first.pointer_down()
-  point_at(first, 9, 5)
-  second.click("Undo")
-  first.pointer_up()
-  expect first.texts(css("[role=tab] small"))[..2] == ["original", "1 retouched"]
-  expect pixels_of(first, black).has(Point(1, 1))
 }

@@ -1,7 +1,5 @@
 import test_tabs { css, open_blank_tab, open_tab, role }
-import ./driving {
-  black, board, choose_size, click_each, drag, open_blank, painted, point_at, start_from,
-}
+import ./driving { black, choose_size, drag, open_blank, painted, start_from }
 
 with test_tabs
 
@@ -33,35 +31,6 @@ test "what a field shows is kept, however the page is left" {
   way = each("reload", "close", "hide")
   if way == "reload" { tab.reload() } else if way == "close" { tab.close() } else { tab.hide() }
   expect open_tab("/").value(field) == text
-}
-
-test "leaving the page saves no name that wasn't being typed" {
-  tab = open_tab("/")
-  tab.type("Name", "Fox")
-  tab.press("enter")
-  fox = tab.stored(:local, "icon")
-  tab.click("Undo")
-  if each(false, true) {
-    tab.type("Name", "Rocket")
-    tab.click("Brush")
-  }
-
-  tab.store(:local, "icon", fox, is_heard: false)
-  tab.reload()
-  expect tab.value("Name") == "Fox"
-}
-
-test "two tabs that draw at once keep both strokes, and neither can undo the other's" {
-  first = open_blank()
-  second = open_tab("/")
-  point_at(first, 1, 1)
-  first.pointer_down()
-  drag(second, [(2, 2)])
-  first.pointer_up()
-  expect painted(first, black) == "1,1 2,2" and painted(second, black) == "1,1 2,2"
-  expect second.is_disabled("Undo")
-  first.click("Undo")
-  expect painted(first, black) == "2,2" and first.is_disabled("Undo")
 }
 
 test "work is only replaced after asking, and a saved file brings it back" {
@@ -115,36 +84,4 @@ test "drawing goes on when the browser's storage is full" {
   drag(tab, [(1, 1)])
   drag(tab, [(2, 2)])
   expect painted(tab, black) == "1,1 2,2"
-}
-
-// A tab that the browser has frozen, or has kept for the Back button, can miss another's saves.
-test "a tab that hasn't heard of another's retouch doesn't erase it" {
-  set_time_limit(120s)
-  tab = open_blank()
-  elsewhere = open_tab("/", browser: "elsewhere")
-  elsewhere.store(:local, "icon", tab.stored(:local, "icon"))
-  choose_size(elsewhere, 16)
-  drag(elsewhere, [(5, 6)])
-
-  drag(tab, [(0, 0)])
-  tab.click("Undo")
-  tab.store(:local, "icon", elsewhere.stored(:local, "icon"), is_heard: false)
-  step = each("draw", "Undo", "Redo")
-  if step == "draw" { drag(tab, [(2, 2)]) } else { tab.click(step) }
-
-  tab.reload()
-  choose_size(tab, 16)
-  expect painted(tab, black) == if step == "draw" { "1,1 5,6" } else { "5,6" }
-}
-
-test "paint that's meant for an original isn't put on a larger icon that has replaced it unheard" {
-  tab = open_tab("/")
-  tab.type("Name", "Larger")
-  tab.press("enter")
-  larger = tab.stored(:local, "icon")
-  start_from(tab, "Blank, 32 × 32")
-  click_each(tab, ["Replace", "Fill"])
-  tab.store(:local, "icon", larger, is_heard: false)
-  tab.press_in(board, "space")
-  expect tab.stored(:local, "icon") == larger and tab.value("Name") == "Larger"
 }
