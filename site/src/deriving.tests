@@ -46,7 +46,7 @@ fn fill_board(tab: BrowserTab, color: Str) {
   drag(tab, [(0, 0)])
 }
 
-test "case 5: a triangle's outline keeps its filling from the background" {
+test "a triangle's outline keeps its filling from the background" {
   tab = open_blank()
   fill_board(tab, blue)
   click_each(tab, ["Line", black])
@@ -64,7 +64,7 @@ test "case 5: a triangle's outline keeps its filling from the background" {
   }
 }
 
-test "case 6: a white box of Width 2 is a closed box at every size" {
+test "on a background, a white box of Width 2 is a closed box at every size" {
   (original, from, to) = each((32, 5, 25), (64, 9, 53))
   tab = open_blank(side: original)
   fill_board(tab, blue)
@@ -82,7 +82,7 @@ test "case 6: a white box of Width 2 is a closed box at every size" {
   }
 }
 
-test "case 7: a highlight leaves a bold outline whole" {
+test "a highlight leaves a bold outline whole" {
   tab = open_blank(side: 48)
   click_each(tab, ["Box", "Width 3"])
   drag(tab, [(9, 9), (38, 38)])

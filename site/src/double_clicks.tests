@@ -29,7 +29,7 @@ fn double_click(tab: BrowserTab, target: Str, pace: Pace) {
   tab.pointer_up()
 }
 
-test "case 1: a double click on Remove changes just that color's pixels, as one step" {
+test "a double click on Remove changes just that color's pixels, as one step" {
   set_time_limit(120s)
   tab = open_on_laptop()
   colors = swatches(tab)
@@ -43,7 +43,7 @@ test "case 1: a double click on Remove changes just that color's pixels, as one 
   expect swatches(tab) == colors and tab.is_disabled("Undo")
 }
 
-test "case 1: nor does it make a retouch" {
+test "a double click on Remove makes no retouch on the open size" {
   set_time_limit(120s)
   tab = open_on_laptop()
   choose_size(tab, 16)
@@ -52,7 +52,7 @@ test "case 1: nor does it make a retouch" {
   expect swatches(tab).size == 11 and tab.is_visible("32 retouched")
 }
 
-test "case 1: a double click on Cancel leaves nothing to undo" {
+test "a double click on Cancel leaves nothing to undo" {
   set_time_limit(120s)
   tab = open_on_laptop()
   ask_to_remove(tab, slate)
@@ -60,7 +60,7 @@ test "case 1: a double click on Cancel leaves nothing to undo" {
   expect tab.count(css("dialog")) == 0 and tab.is_disabled("Undo")
 }
 
-test "case 2: a double click in the New menu leaves the example untouched" {
+test "a double click in the New menu leaves the example untouched" {
   set_time_limit(120s)
   tab = open_on_laptop()
   tab.click("New")
@@ -70,7 +70,7 @@ test "case 2: a double click in the New menu leaves the example untouched" {
   expect tab.count(css("dialog")) == 0 and tab.count(css("#board .pixels path")) == 0
 }
 
-test "case 2: a double click on Remove this color removes just that one" {
+test "a double click on Remove this color removes just that one" {
   set_time_limit(120s)
   tab = open_on_laptop()
   start_from(tab, "Blank, 32 × 32")
@@ -82,7 +82,7 @@ test "case 2: a double click on Remove this color removes just that one" {
   expect swatches(tab) == colors
 }
 
-test "case 3: quick clicks on the board and on Undo each count" {
+test "quick clicks on the board and on Undo each count" {
   set_time_limit(120s)
   tab = open_on_laptop()
   start_from(tab, "Blank, 32 × 32")

@@ -1,7 +1,6 @@
 import test_tabs { BrowserTab, css }
 import ./driving {
-  black, board, choose_size, chosen_color, chosen_tool, count_of, drag, open_blank, painted,
-  point_at, red,
+  black, board, chosen_color, chosen_tool, count_of, drag, open_blank, painted, point_at, red,
 }
 
 with test_tabs
@@ -16,14 +15,6 @@ test "a quick drag leaves no gaps, and is undone and redone as one step" {
   expect painted(tab, black) == ""
   tab.click("Redo")
   expect painted(tab, black) == "1,2 2,2 3,2 4,2"
-}
-
-test "a stroke that changes nothing isn't a step to undo" {
-  tab = open_blank()
-  drag(tab, [(1, 2)])
-  drag(tab, [(1, 2)])
-  tab.click("Undo")
-  expect painted(tab, black) == ""
 }
 
 test "the mirror brush paints each reflection" {
@@ -86,6 +77,29 @@ test "Pick takes Transparent from an empty pixel" {
   tab = open_with_picker()
   drag(tab, [(5, 5)])
   expect chosen_color(tab) == "Transparent" and chosen_tool(tab) == "Brush"
+}
+
+test "the right button erases, and Alt picks a color" {
+  tab = open_blank()
+  drag(tab, [(1, 1), (2, 1)])
+  point_at(tab, 1, 1)
+  tab.right_click(board)
+  tab.click(red)
+  tab.key_down("alt")
+  drag(tab, [(2, 1)])
+  tab.key_up("alt")
+  drag(tab, [(8, 8)])
+  expect painted(tab, black) == "2,1 8,8"
+}
+
+test "the right button erases a retouch, and doesn't release it, while Release is chosen" {
+  tab = open_blank()
+  tab.press("3")
+  drag(tab, [(1, 1)])
+  tab.click("Release")
+  point_at(tab, 1, 1)
+  tab.right_click(board)
+  expect painted(tab, black) == "" and tab.texts(css("[role=tab] small"))[2] == "1 retouched"
 }
 
 test "with Fill chosen, the right button erases a whole area, and she keeps her tool and color" {
@@ -201,13 +215,6 @@ test "nothing that a pointer does moves a keyboard stroke or its cursor" {
   tab.press("left")
   tab.key_up("space")
   expect painted(tab, black) == "13,14 14,14 15,14"
-}
-
-test "starting a new icon can be undone, even from a size that the old one lacks" {
-  tab = open_blank()
-  choose_size(tab, 12)
-  tab.click("Undo")
-  expect tab.attribute(board, "viewBox") == "0 0 48 48"
 }
 
 test "an oval is drawn, and then moved" {

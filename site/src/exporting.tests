@@ -96,7 +96,7 @@ test "every size is downloaded as a PNG, at the chosen scale" {
   }
 }
 
-test "case 7: the ICO is one file, which is named after the icon" {
+test "the ICO is one file, which is named after the icon" {
   tab = open_tab("/")
   click_each(tab, ["Export", "PNG", "4×", "ICO", "Download ICO"])
   expect tab.texts(css("dialog p")) == ["rocket.ico holds every size: 48, 32, 24, 16 px."]

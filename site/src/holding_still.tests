@@ -17,7 +17,7 @@ fn opaque_pixels(tab: BrowserTab) -> List<Point> {
   swatches(tab).flat_map(color => pixels_of(tab, color))
 }
 
-test "case 4: at the end of a tablet's page, a straight stroke erases just its row" {
+test "at the end of a tablet's page, a straight stroke erases just its row" {
   set_time_limit(120s)
   pointer = each(Pointer.all)
   tab = open_tab("/")

@@ -22,7 +22,7 @@ fn extent(tab: BrowserTab, color: Str, picture: Str = "#board") -> Text {
 
 fn findings(tab: BrowserTab) -> List<Text> { tab.texts(css(".outcome p")) }
 
-test "case 1: a picture is previewed, and then becomes a new icon in one step" {
+test "a picture is previewed, and then becomes a new icon in one step" {
   tab = open_with(flag(), name: "flag.png")
   expect tab.texts(css("dialog figcaption"))
     == ["flag.png, 21 × 10", "32 px", "24 px", "16 px", "12 px"]
@@ -39,7 +39,7 @@ test "case 1: a picture is previewed, and then becomes a new icon in one step" {
   expect tab.value("Name") == "Rocket" and tab.is_disabled("Undo")
 }
 
-test "case 2: a large picture starts at 64 px, and another size can be picked" {
+test "a large picture starts at 64 px, and another size can be picked" {
   tab = open_with(halves())
   expect findings(tab)[0] == "It was shrunk to 64 × 32, which can lose fine lines."
   tab.click("32 × 32")
@@ -47,7 +47,7 @@ test "case 2: a large picture starts at 64 px, and another size can be picked" {
   expect extent(tab, "#0000ff") == "16,8 to 31,23: 256"
 }
 
-test "case 3: a lower limit loses colors, and the dialog says so" {
+test "a lower limit loses colors, and the dialog says so" {
   tab = open_with(nearly_white())
   expect tab.value("Most colors") == "24"
   tab.type("Most colors", "2")
@@ -71,7 +71,7 @@ test "a new icon only replaces work after asking, and a no leaves the dialog ope
 
 fn retouch_counts(tab: BrowserTab) -> Text { tab.texts(css("[role=tab] small"))[1..].join(", ") }
 
-test "case 4: the original is replaced, and one Undo brings it back with its colors" {
+test "the original is replaced, and one Undo brings it back with its colors" {
   (limit, shade, colors) = each(("24", "#40c060", 13), ("12", "#4cb868", 12))
   tab = open_with(solid(48, 48, 0x40c060ff))
   outline = painted(tab, black)
@@ -85,7 +85,7 @@ test "case 4: the original is replaced, and one Undo brings it back with its col
   expect painted(tab, black) == outline and swatches(tab).size == 12 and tab.is_disabled("Undo")
 }
 
-test "case 4: canceling changes nothing" {
+test "canceling an import changes nothing" {
   tab = open_with(solid(48, 48, 0x40c060ff))
   tab.click("Original")
   if each(false, true) { tab.click("Cancel") } else { tab.press("escape") }
@@ -102,7 +102,7 @@ test "the limit goes down to 1 for a new icon, or else to the colors that this o
   expect tab.attribute("Most colors", "min") == "1" and tab.value("Most colors") == "1"
 }
 
-test "case 5: a size that was edited elsewhere gains two retouches, whatever the mirrors" {
+test "a size that was edited elsewhere gains two retouches, whatever the mirrors" {
   tab = open_tab("/")
   tab.click("Mirror left and right")
   choose_png(tab, "a.png", png_file.encode(edited_rocket()))
@@ -112,7 +112,7 @@ test "case 5: a size that was edited elsewhere gains two retouches, whatever the
   expect retouch_counts(tab) == "derived, derived, 34 retouched" and swatches(tab).size == 13
 }
 
-test "case 6: a size's own PNG adds no retouch, and no step to undo" {
+test "a size's own PNG adds no retouch, and no step to undo" {
   tab = open_tab("/")
   choose_size(tab, 24)
   click_each(tab, ["Export", "PNG", "4×", "Download 24 px", "Close"])
@@ -128,7 +128,7 @@ test "case 6: a size's own PNG adds no retouch, and no step to undo" {
 // One black row of 2,049 pixels.
 const too_wide: [u8] = embed "rules/samples/too_wide.png"
 
-test "case 8: a file is refused with its reason, and nothing changes" {
+test "a file is refused with its reason, and nothing changes" {
   (body, reason): (List<u8>, Str) = each(
     ("Some notes".bytes.list(), "isn't a readable PNG."),
     (png_file.encode(flag())[..40].list(), "isn't a readable PNG."),
@@ -140,7 +140,7 @@ test "case 8: a file is refused with its reason, and nothing changes" {
   expect tab.stored(:local, "icon") is none and tab.is_disabled("Undo")
 }
 
-test "case 8: the widest picture gives one row" {
+test "the widest picture is accepted, and gives one row" {
   tab = open_with(solid(2048, 1, 0x000000ff))
   tab.click(accept_import)
   expect extent(tab, "#000000") == "0,31 to 63,31: 64"

@@ -1,6 +1,6 @@
 import test_tabs { css, open_tab }
 import ./driving {
-  ask_to_remove, black, board, choose_png, drag, open_blank, painted, point_at, red, slate,
+  ask_to_remove, black, board, choose_png, drag, open_blank, painted, point_at, slate,
 }
 import ./rules/pictures { flag }
 import ./rules/png_file
@@ -56,29 +56,6 @@ test "no shortcut replaces an open dialog" {
   for key in ["x", "?"] { tab.press(key) }
 
   expect tab.texts(css("dialog h2")) == [title]
-}
-
-test "the right button erases, and Alt picks a color" {
-  tab = open_blank()
-  drag(tab, [(1, 1), (2, 1)])
-  point_at(tab, 1, 1)
-  tab.right_click(board)
-  tab.click(red)
-  tab.key_down("alt")
-  drag(tab, [(2, 1)])
-  tab.key_up("alt")
-  drag(tab, [(8, 8)])
-  expect painted(tab, black) == "2,1 8,8"
-}
-
-test "the right button erases a retouch, and doesn't release it, while Release is chosen" {
-  tab = open_blank()
-  tab.press("3")
-  drag(tab, [(1, 1)])
-  tab.click("Release")
-  point_at(tab, 1, 1)
-  tab.right_click(board)
-  expect painted(tab, black) == "" and tab.texts(css("[role=tab] small"))[2] == "1 retouched"
 }
 
 test "the help lists this icon's sizes" {

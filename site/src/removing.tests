@@ -22,7 +22,7 @@ fn expect_question(tab: BrowserTab, pixels: Str, choice: Str) {
   expect tab.texts(css("dialog input:checked ~ .hex")) == [choice]
 }
 
-test "case 1: a color's pixels go to the nearest swatch, as one step" {
+test "a color's pixels go to the nearest swatch, as one step" {
   set_time_limit(120s)
   tab = open_tab("/")
   (colors, pixels) = (swatches(tab), painted(tab, slate))
@@ -41,7 +41,7 @@ test "case 1: a color's pixels go to the nearest swatch, as one step" {
   expect painted(tab, blue).starts_with("0,0 ")
 }
 
-test "case 1: canceling changes nothing, and the next question starts afresh" {
+test "canceling changes nothing, and the next question starts afresh" {
   tab = open_tab("/")
   ask_to_remove(tab, slate)
   choose_replacement(tab, red)
@@ -53,7 +53,7 @@ test "case 1: canceling changes nothing, and the next question starts afresh" {
   expect_question(tab, "30 pixels", blue)
 }
 
-test "case 2: she can choose another swatch, and an unused color goes without a question" {
+test "she can choose another swatch, and an unused color goes without a question" {
   tab = open_new("Example: Potion")
   ask_to_remove(tab, "#b02a4f")
   expect_question(tab, "73 pixels", "#8a5a44")
@@ -64,7 +64,7 @@ test "case 2: she can choose another swatch, and an unused color goes without a 
   expect tab.count(css("dialog")) == 0 and swatches(tab).size == 10
 }
 
-test "case 3: the original changes whichever size is open, and whatever the mirrors" {
+test "the original changes whichever size is open, and whatever the mirrors" {
   tab = open_new("Example: Mushroom")
   choose_size(tab, 16)
   click_each(tab, ["Mirror left and right", "Mirror top and bottom"])
@@ -78,7 +78,7 @@ test "case 3: the original changes whichever size is open, and whatever the mirr
   expect count_of(tab, white) == 148 and swatches(tab).size == 11
 }
 
-test "case 4: a color can give way to Transparent, but the last one stays" {
+test "a color can give way to Transparent, but the last one stays" {
   tab = open_imported(flag())
   pixels = painted(tab, "#ffcc00")
   ask_to_remove(tab, "#008080")
@@ -92,7 +92,7 @@ test "case 4: a color can give way to Transparent, but the last one stays" {
   expect tab.has_text(css("[aria-label=Palette]"), "The last color can't be removed.")
 }
 
-test "case 5: a tie goes to the lower hex number" {
+test "of two swatches that are as near, the lower hex number is suggested" {
   tab = open_imported(Bitmap(3, 1, (x, _) => u32(0x303030ff - 0x10101000 * x)))
   ask_to_remove(tab, "#202020")
   expect_question(tab, "1 pixel", "#101010")
@@ -100,7 +100,7 @@ test "case 5: a tie goes to the lower hex number" {
   expect painted(tab, "#303030") == "14,15" and painted(tab, "#101010") == "15,15 16,15"
 }
 
-test "case 6: a swatch that looks the same keeps its pixels" {
+test "a swatch that looks the same keeps its pixels" {
   tab = open_blank()
   for place in [2, 5] {
     tab.click("Add a color")

@@ -1,5 +1,5 @@
 import test_tabs { BrowserTab }
-import ./driving { open_blank, start_from }
+import ./driving { black, board, choose_size, drag, open_blank, painted, start_from }
 
 with test_tabs
 
@@ -24,6 +24,21 @@ test "Undo goes back 300 steps and forgets the older ones, and Redo comes all th
 
   expect exhaust(tab, "Undo") == 300 and tab.value("Name") == "2"
   expect exhaust(tab, "Redo") == 300 and tab.value("Name") == "302"
+}
+
+test "a stroke that changes nothing isn't a step to undo" {
+  tab = open_blank()
+  drag(tab, [(1, 2)])
+  drag(tab, [(1, 2)])
+  tab.click("Undo")
+  expect painted(tab, black) == ""
+}
+
+test "starting a new icon can be undone, even from a size that the old one lacks" {
+  tab = open_blank()
+  choose_size(tab, 12)
+  tab.click("Undo")
+  expect tab.attribute(board, "viewBox") == "0 0 48 48"
 }
 
 test "a reload clears what could be undone and redone" {

@@ -17,12 +17,12 @@ test extent {
   black(5, 65), 32    => "15,0 to 16,31: 64"
 }
 
-test "case 1: an opacity of 128 is opaque, and 127 is transparent" {
+test "an opacity of 128 is opaque, and 127 is transparent" {
   opacities: List<u32> = [255, 128, 127, 0]
   expect extent(Bitmap(4, 1, (x, _) => opacities[x]), 32) == "14,15 to 15,15: 2"
 }
 
-// The ticket's words: of the pixels that touch the center, the nearer to the middle, or the first.
+// A plain model: of the pixels that touch a cell's center, the nearer to the middle, or the first.
 fn taken(cell: Int, cells: Int, length: Int) -> Int {
   touching = List
     .filled_by(length, it => it)
@@ -59,11 +59,15 @@ fn expect_as_modeled(width: Length, height: Length, side: Side) {
 
 type Modest = Int where 1 <= it <= 200
 
-test "each pixel comes from where the ticket says" (width: Modest, height: Modest, side: Side) {
+test "each pixel takes the picture's pixel under its center" (
+  width: Modest,
+  height: Modest,
+  side: Side,
+) {
   expect_as_modeled(width, height, side)
 }
 
-test "so it does on boundaries, at the very middle and in the longest pictures" {
+test "a center on a boundary takes the pixel nearer the middle, even in the longest pictures" {
   (width, height) = each((64, 64), (64, 6), (6, 64), (128, 96), (2048, 96), (33, 2047))
   expect_as_modeled(width, height, each(12, 32, 48))
 }

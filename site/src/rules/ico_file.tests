@@ -40,11 +40,11 @@ fn expect_same_as_svg(made: Icon, sides: [Int]) {
   }
 }
 
-test "case 7: the rocket's four images have the pixels of its SVG files" {
+test "each image has the pixels of that size's SVG file" {
   expect_same_as_svg(Sample.rocket.icon(), [48, 32, 24, 16])
 }
 
-test "so do those of the other originals, retouched all over" {
+test "each image matches its SVG file for the other originals too, retouched all over" {
   sides: List<Int> = each([64, 48, 32, 24, 16], [32, 24, 16, 12])
   var made = Icon.blank("", sides[0])
   for side in sides[..2] { made.apply(icon.repaint(speckles(side, 7))) }

@@ -35,28 +35,28 @@ test first_side {
   solid(65, 1, 0)  => 64
 }
 
-test "case 1: a small picture is centered, in just its own colors" {
+test "a small picture is centered, in just its own colors" {
   made = new_icon("flag", fit(flag(), 32), 24)
   expect hexes(made) == ["#008080", "#ffcc00"]
   expect points_in(made, "#008080") == block(Point(5, 11), Point(18, 20))
   expect points_in(made, "#ffcc00") == block(Point(19, 11), Point(25, 20))
 }
 
-test "case 2: a large one is shrunk, and a tie for the commonest color goes to the lower" {
+test "a large picture is shrunk, and a tie for the commonest color goes to the lower" {
   made = new_icon("", fit(halves(), 64), 24)
   expect hexes(made) == ["#0000ff", "#ff0000"]
   expect points_in(made, "#ff0000") == block(Point(0, 16), Point(31, 47))
   expect points_in(made, "#0000ff") == block(Point(32, 16), Point(63, 47))
 }
 
-test "case 2: a line near each edge is kept" {
+test "shrinking treats both sides alike, so a line near each edge is kept" {
   ruled = Bitmap(64, 64, (x, _) => if x is 1 | 62 { 0x000000ff } else { 0xffffffff })
   made = new_icon("", fit(ruled, 32), 24)
   expect points_in(made, "#ffffff") == block(Point(1, 0), Point(30, 31))
   expect points_in(made, "#000000").size == 64
 }
 
-test "case 3: a few pixels of a far color come before many of a near one" {
+test "a few pixels of a far color come before many of a near one" {
   (limit, expected) = each(
     (24, "636 #ffffff, 4 #ff0000, 384 #f8f8f8"),
     (2, "1020 #ffffff, 4 #ff0000"),
@@ -81,7 +81,7 @@ fn imported(into: Icon, picture: Bitmap, side: Side, limit: Limit = 24) -> Icon 
   into.after(change(into, fit(picture, side), limit))
 }
 
-test "case 4: the original is replaced, and the retouches stay" {
+test "the original is replaced, and the retouches stay" {
   (limit, green, colors) = each((24, "#40c060", 13), (12, "#4cb868", 12))
   rocket = Sample.rocket.icon()
   made = imported(rocket, solid(48, 48, 0x40c060ff), 48, limit: limit)
@@ -96,7 +96,7 @@ test "the margins and transparent pixels replace the original's too" {
   expect made.large.points().filter(it => made.large.at(it) != clear) == [Point(24, 23)]
 }
 
-test "case 5: only the pixels that were edited elsewhere become retouches" {
+test "only the pixels that were edited elsewhere become retouches" {
   rocket = Sample.rocket.icon()
   made = imported(rocket, edited_rocket(), 16)
   expect Bitmap.of(made.version(16), made.palette, 1) == edited_rocket()
@@ -106,7 +106,7 @@ test "case 5: only the pixels that were edited elsewhere become retouches" {
   expect looks(made.after(some(:release(16, [Point(7, 0)]))), 16)[7] == "#1f1b33"
 }
 
-test "case 6: of two like swatches, a pixel keeps its own, or gets the first in the palette" {
+test "of two like swatches, a pixel keeps its own, or gets the first in the palette" {
   purple = Rgb { red: 0x9b, green: 0x6b, blue: 0xf0 }
   var made = Icon.blank("", 32)
   made.apply(:remove_unused_swatch(3))
@@ -121,7 +121,7 @@ test "case 6: of two like swatches, a pixel keeps its own, or gets the first in 
   expect imported(made, picture, 32).large.drawing()[0].starts_with("d3d.")
 }
 
-// A plain model of the ticket's rules for colors, which works on their hex numbers.
+// A plain model of README.md's rules for an import's colors, which works on their hex numbers.
 
 fn apart(one: Str, other: Str) -> Int {
   [1, 3, 5].sum(at => (channel(one, at) - channel(other, at)).pow(2))
@@ -185,7 +185,11 @@ fn worked_on(seed: u32) -> Icon {
   made
 }
 
-test "so does any size of this icon, and nothing else changes" (seed: u32, limit: Limit, nth: u8) {
+test "a size of this icon gets the model's palette and pixels, and nothing else changes" (
+  seed: u32,
+  limit: Limit,
+  nth: u8,
+) {
   was = worked_on(seed)
   side = was.sides()[nth % was.sides().size]
   now = imported(was, confetti(seed), side, limit: limit)

@@ -1,4 +1,4 @@
-// The pictures in the cases of the ticket for importing.
+// Pictures for the other tests to import.
 import ./bitmap { Bitmap, Length, Rgba }
 import ./samples { Sample }
 

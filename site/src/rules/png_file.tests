@@ -53,7 +53,7 @@ test "a file that's cut off anywhere is unreadable" {
   for size in 0..plain.size { expect decode(plain[..size]) fails Refusal.unreadable }
 }
 
-test "so is one with any byte damaged" {
+test "a file with any byte damaged is unreadable" {
   for at in 0..indexed.size {
     var damaged = indexed.list()
     damaged[at] ^= 1
