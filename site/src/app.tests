@@ -1,9 +1,11 @@
 import test_tabs { css, open_tab }
 import ./driving {
-  board, choose_png, choose_size, count_of, drag, painted, point_at, start_from, yellow,
+  black, board, choose_png, choose_size, click_each, count_of, drag, open_blank, painted, pixels_of,
+  point_at, red, start_from, white, yellow,
 }
 import ./rules/pictures { halves }
 import ./rules/png_file
+import ./rules/sketches { inset_box }
 
 with test_tabs
 
@@ -12,6 +14,25 @@ test "the first visit shows a rocket at four sizes" {
   expect tab.texts(css("[role=tab] strong")) == ["48 px", "32 px", "24 px", "16 px"]
   expect tab.attribute(board, "viewBox") == "0 0 48 48"
   expect count_of(tab, yellow) == 28
+}
+
+test "the example in README.md goes as it says" {
+  tab = open_blank()
+  tab.type("Name", "Tile")
+  tab.click("Box")
+  drag(tab, [(4, 4), (27, 27)])
+  click_each(tab, [red, "Fill"])
+  drag(tab, [(16, 16)])
+  choose_size(tab, 16)
+  expect pixels_of(tab, black) == inset_box(16, 2) and count_of(tab, red) == 100
+
+  click_each(tab, [white, "Brush"])
+  drag(tab, [(4, 4)])
+  expect painted(tab, white) == "4,4" and tab.is_visible("1 retouched")
+  expect tab.texts(css(".flaws-stray li")) == ["At 4, 4 Fix"]
+  click_each(tab, ["Export", "Download 16 px"])
+  expect tab.texts(css("dialog figcaption")) == ["144 pixels in 9 rectangles, 568 bytes"]
+  expect tab.downloads().map(file => file.name) == ["tile-16.svg"]
 }
 
 test "the board and both previews show the same derived pixels" {
